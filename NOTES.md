@@ -1,0 +1,23 @@
+# Notes
+
+## Open questions about the spec
+1. **Which wins when rounding half up would break the cap?** 120% of 1,004 Wh is 1,204.8 Wh, which rounds to 1,205 Wh and so is over the cap. The cap wins: a capped figure is the nearest whole watt-hour that's inside it, here 1,204 Wh. The same goes for 80%.
+2. **Which hours are "the morning"?** The spec doesn't say, and programs differ, so the caller gives them with each event. They have to be over by the time that the event window starts.
+3. **Which days is the event morning compared with?** "Those days" is read as the five that were averaged, and not all ten.
+4. **What if those five mornings used nothing?** There's then no ratio. If the event morning used nothing too, the baseline isn't adjusted. Otherwise the capped baseline is 120%, and the uncapped one is refused.
+5. **Which day wins a tie for the highest use?** The more recent one.
+6. **Can a reading be negative,** as when a site exports solar power? No, since the spec's bounds of 80% and 120% assume that a baseline isn't.
+
+## What must always hold
+1. The ten days are the most recent weekdays before the event that are neither holidays nor earlier event days.
+2. The five days that are averaged are those of the ten on which I used the most over the event window.
+3. Each hour's unadjusted baseline lies between the smallest and the largest reading of those five days for that hour.
+4. My capped baseline is never under 80% or over 120% of my unadjusted one.
+5. An uncapped figure is always marked as uncapped, and a team that bans it can't get one.
+6. Every figure is a whole number of watt-hours, rounded half up, unless that would break the cap.
+7. I'm never settled on a reading that's missing or in doubt.
+
+## Other rules
+- An event may fall on a weekend or a holiday. Its ten days are still weekdays.
+- Calendar entries on or after the event day have no effect.
+- There's no limit on how far back the ten days may lie.
