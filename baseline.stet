@@ -6,3 +6,9 @@ pub module
 must be proved
 must not panic
 must terminate
+
+import ./src/calendar as calendars
+import ./src/problem
+
+pub type Calendar = calendars.Calendar
+pub type Problem = problem.Problem
