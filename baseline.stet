@@ -8,7 +8,13 @@ must not panic
 must terminate
 
 import ./src/calendar as calendars
+import ./src/meter as meters
 import ./src/problem
 
 pub type Calendar = calendars.Calendar
+pub type Hour = meters.Hour
+pub type Hours = meters.Hours
+pub type Meter = meters.Meter
+pub type Reading = meters.Reading
+pub type WattHours = meters.WattHours
 pub type Problem = problem.Problem

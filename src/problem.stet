@@ -1,11 +1,19 @@
+import time { Date }
+import ./meter { Hour }
+
 // Why a baseline couldn't be computed.
 pub type Problem =
   | too_few_eligible_days  // They would reach back past the first day that a Date can hold.
+  | missing_reading(Date, Hour)
+  | conflicting_readings(Date, Hour)
 
 Problem is Shown {
   fn text(self) -> Text {
     match self {
       :too_few_eligible_days => "there aren't ten eligible days before the event"
+      :missing_reading(date, hour) => "there's no reading for {date} at {hour.zero_pad(2)}:00"
+      :conflicting_readings(date, hour) =>
+        "the readings for {date} at {hour.zero_pad(2)}:00 disagree"
     }
   }
 }

@@ -1,0 +1,115 @@
+// Holds one customer's hourly readings, and refuses to guess at one that's missing or in doubt.
+import time { Date }
+import ./problem { Problem }
+
+// This is the most for which five whole days of readings still add up within an Int.
+pub const max_watt_hours = Int.max_value() / (5 * 24)
+
+pub type WattHours = Int where 0 <= it <= max_watt_hours
+
+// An hour of the customer's local day, named by when it starts. So 14 runs from 14:00 to 15:00.
+pub type Hour = Int where 0 <= it <= 23
+
+// The hours of a day from `start` up to `end`, which isn't included.
+pub data Hours { start: Hour, end: Int } where start < end <= 24
+
+pub data Reading { date: Date, hour: Hour, watt_hours: WattHours }
+
+type Entry = known(WattHours) | conflicting
+
+pub type Meter { entries: Map<(Date, Hour), Entry> }
+
+// The readings may be in any order, and may have gaps and repeats. Two that disagree are refused
+// only when a baseline needs their hour, since the clocks going back repeat an hour every year.
+pub fn Meter.of(readings: [Reading]) -> Meter uses nothing {
+  claim result.holds(readings)
+
+  var meter = Meter { entries: Map() }
+  for at, reading in readings {
+    invariant meter.holds(readings[..at])
+
+    key = (reading.date, reading.hour)
+    entry = Entry.known(reading.watt_hours)
+    conflicts = meter.entries.get(key) is some(earlier) and earlier != entry
+    meter.entries[key] = if conflicts { :conflicting } else { entry }
+  }
+
+  meter
+}
+
+pub fn Meter.reading(self, date: Date, hour: Hour) -> WattHours fails Problem uses nothing {
+  claim succeeds == @knows(date, hour)
+  claim if succeeds { result == @use_at(date, hour) }
+
+  match @entries.get((date, hour)) {
+    some(:known(watt_hours)) => watt_hours
+    some(:conflicting) => fail :conflicting_readings(date, hour)
+    none => fail :missing_reading(date, hour)
+  }
+}
+
+// Returns the day's total use over those hours.
+pub fn Meter.total(self, date: Date, hours: Hours) -> Int fails Problem uses nothing {
+  claim succeeds == @covers(date, hours)
+  claim if succeeds {
+    result == @use_over(date, hours) and 0 <= result <= 24 * max_watt_hours
+  }
+
+  var total = 0
+  for hour in hours.start..hours.end {
+    invariant every earlier in hours.start..hour { @knows(date, earlier) }
+    invariant total == range_list(hours.start, hour).sum(earlier => @use_at(date, earlier))
+    invariant 0 <= total <= (hour - hours.start) * max_watt_hours
+
+    total += @reading(date, hour)
+  }
+
+  total
+}
+
+// The claims are written in terms of these definitions, which are never compiled.
+
+// The meter knows an hour exactly when it was given readings for it that all agree, and then its
+// figure is theirs.
+pub spec fn Meter.holds(self, readings: [Reading]) -> Bool {
+  (every reading in readings {
+    @entries.has((reading.date, reading.hour))
+      and if @knows(reading.date, reading.hour) {
+        @use_at(reading.date, reading.hour) == reading.watt_hours
+      } else {
+        any other in readings {
+          other.date == reading.date
+            and other.hour == reading.hour
+            and other.watt_hours != reading.watt_hours
+        }
+      }
+  })
+    and every date: Date {
+      every hour: Hour {
+        if @entries.has((date, hour)) {
+          any reading in readings { reading.date == date and reading.hour == hour }
+        }
+      }
+    }
+}
+
+pub spec fn Meter.knows(self, date: Date, hour: Int) -> Bool {
+  0 <= hour <= 23 and @entries.get((date, hour)) is some(:known(_))
+}
+
+pub spec fn Meter.covers(self, date: Date, hours: Hours) -> Bool {
+  every hour in hours.start..hours.end { @knows(date, hour) }
+}
+
+// This only means something for an hour that the meter knows.
+pub spec fn Meter.use_at(self, date: Date, hour: Int) -> Int {
+  if 0 <= hour <= 23 and @entries.get((date, hour)) is some(:known(watt_hours)) {
+    watt_hours
+  } else {
+    0
+  }
+}
+
+pub spec fn Meter.use_over(self, date: Date, hours: Hours) -> Int {
+  range_list(hours.start, hours.end).sum(hour => @use_at(date, hour))
+}
