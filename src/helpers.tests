@@ -1,4 +1,5 @@
 import time { Date }
+import ./meter { Hour, Reading }
 
 pub fn date(text: Str) -> Date { Date.parse(text) else panic("a test's date is valid") }
 
@@ -6,3 +7,16 @@ pub fn date(text: Str) -> Date { Date.parse(text) else panic("a test's date is v
 pub fn july(day: Int) -> Date { Date.of(2026, 7, day) else panic("July has that day") }
 
 pub fn in_july(days: [Int]) -> List<Date> { days.map(day => july(day)) }
+
+// These are the eligible days for an event on July 22nd, if the calendar is empty.
+pub fn ten_days() -> List<Date> { in_july([21, 20, 17, 16, 15, 14, 13, 10, 9, 8]) }
+
+// Returns a day's readings for a run of hours.
+pub fn readings_from(date: Date, first_hour: Hour, amounts: [Int]) -> List<Reading> {
+  var readings = List<Reading>()
+  for i, watt_hours in amounts {
+    readings.push(Reading { date, hour: first_hour + i, watt_hours })
+  }
+
+  readings
+}
