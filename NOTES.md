@@ -21,3 +21,4 @@
 - An event may fall on a weekend or a holiday. Its ten days are still weekdays.
 - Calendar entries on or after the event day have no effect.
 - There's no limit on how far back the ten days may lie.
+- A day with a gap in its readings is still one of the ten. The baseline is refused, and no older day stands in.

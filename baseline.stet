@@ -7,14 +7,95 @@ must be proved
 must not panic
 must terminate
 
+import time { Date }
+import ./src/adjustment
+import ./src/average
 import ./src/calendar as calendars
 import ./src/meter as meters
 import ./src/problem
+import ./src/ranking
 
 pub type Calendar = calendars.Calendar
 pub type Hour = meters.Hour
 pub type Hours = meters.Hours
 pub type Meter = meters.Meter
+pub type MorningTotals = adjustment.MorningTotals
+pub type Problem = problem.Problem
 pub type Reading = meters.Reading
 pub type WattHours = meters.WattHours
-pub type Problem = problem.Problem
+
+// The morning can't run into the window, or cutting power would lower the customer's own baseline.
+pub data Event { date: Date, morning: Hours, window: Hours }
+  where morning.end <= window.start, "the morning has to end by the time the window starts"
+
+// One hour of the event window, in watt-hours before and after the morning adjustment.
+pub data HourlyBaseline { hour: Hour, unadjusted: WattHours, adjusted: Int }
+
+// The figures for an event, with what they were drawn from. Only this module can make or change
+// one.
+pub type Baseline {
+  pub readonly event: Event,
+  pub readonly eligible_days: List<Date>,  // There are ten, newest first.
+  pub readonly chosen_days: List<Date>,    // There are five, highest first.
+  pub readonly mornings: MorningTotals,
+  pub readonly hours: List<HourlyBaseline>,
+}
+  claim every row in @hours { adjustment.is_within_cap(row.adjusted, row.unadjusted) }
+
+// Returns the baseline for each hour of the event window, with a morning adjustment of at most
+// twenty percent. It needs the window's readings on all ten eligible days, and the morning's on the
+// five chosen days and the event day.
+pub fn capped(meter: Meter, calendar: Calendar, event: Event) -> Baseline fails Problem
+    uses nothing {
+  claim if has_enough_data(meter, calendar, event) { succeeds }
+  claim if succeeds { result.is_drawn_from(meter, calendar, event) }
+  claim if succeeds {
+    every row in result.hours {
+      row.adjusted == adjustment.capped_figure(row.unadjusted, result.mornings)
+    }
+  }
+
+  eligible_days = calendar.eligible_days(event.date)
+  chosen_days = ranking.highest_days(meter, eligible_days, event.window)
+  mornings = adjustment.morning_totals(meter, event.date, chosen_days, event.morning)
+
+  var hours = List<HourlyBaseline>()
+  for hour in event.window.start..event.window.end {
+    unadjusted = average.average_at(meter, chosen_days, hour)
+    adjusted = adjustment.adjust_within_cap(unadjusted, mornings)
+    hours.push(HourlyBaseline { hour, unadjusted, adjusted })
+  }
+
+  Baseline { event, eligible_days, chosen_days, mornings, hours }
+}
+
+// The claims are written in terms of these definitions, which are never compiled.
+
+// This covers all of a baseline but its adjusted figures.
+pub spec fn Baseline.is_drawn_from(self, meter: Meter, calendar: Calendar, event: Event) -> Bool {
+  @event == event
+    and @eligible_days.size == 10
+    and calendar.are_most_recent(@eligible_days, event.date)
+    and (every day in @eligible_days { meter.covers(day, event.window) })
+    and @chosen_days.size == 5
+    and ranking.are_highest(@chosen_days, @eligible_days, meter, event.window)
+    and meter.covers(event.date, event.morning)
+    and (every day in @chosen_days { meter.covers(day, event.morning) })
+    and @mornings.event_day == meter.use_over(event.date, event.morning)
+    and @mornings.chosen_days == @chosen_days.sum(day => meter.use_over(day, event.morning))
+    and @hours.size == event.window.end - event.window.start
+    and every i, row in @hours {
+      row.hour == event.window.start + i
+        and average.is_average(row.unadjusted, meter, @chosen_days, row.hour)
+        and average.is_among_readings(row.unadjusted, meter, @chosen_days, row.hour)
+    }
+}
+
+// There are ten eligible days, and the meter knows the hours that could be needed.
+pub spec fn has_enough_data(meter: Meter, calendar: Calendar, event: Event) -> Bool {
+  meter.covers(event.date, event.morning)
+    and calendar.eligible_days(event.date) returns days
+    and every day in days {
+      meter.covers(day, event.morning) and meter.covers(day, event.window)
+    }
+}

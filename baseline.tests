@@ -1,0 +1,76 @@
+import ./src/helpers { in_july, july, readings_from }
+
+const calendar = Calendar { holidays: Set.of([july(20)]), past_events: Set.of([july(15)]) }
+
+const event = Event {
+  date: july(22),
+  morning: Hours { start: 12, end: 14 },
+  window: Hours { start: 14, end: 16 },
+}
+
+// The chosen days' mornings average 1,000 Wh, and their window averages 2,000.6 and 3,000.4 Wh.
+fn history() -> List<Reading> {
+  rows = [
+    (21, [500, 500, 2100, 3100]),
+    (20, [900, 900, 9000, 9000]),  // This is a holiday.
+    (19, [900, 900, 9000, 9000]),  // This is a Sunday.
+    (17, [100, 100, 1000, 1000]),
+    (16, [400, 500, 1900, 2900]),
+    (15, [900, 900, 9000, 9000]),  // This is a past event.
+    (14, [100, 100, 4000, 100]),
+    (13, [600, 500, 2200, 3202]),
+    (10, [100, 100, 1000, 1000]),
+    (9, [450, 500, 1803, 2800]),
+    (8, [100, 100, 1000, 1000]),
+    (7, [100, 100, 1000, 1000]),
+    (6, [550, 500, 2000, 3000]),
+    (3, [900, 900, 9000, 9000]),  // This is the eleventh eligible day.
+  ]
+
+  rows.flat_map(((day, amounts)) => readings_from(july(day), 12, amounts))
+}
+
+fn with_event_morning(total: Int) -> List<Reading> {
+  history() + readings_from(july(22), 12, [total, 0])
+}
+
+fn adjusted(baseline: Baseline) -> List<Int> { baseline.hours.map(row => row.adjusted) }
+
+test "an example that was worked by hand" {
+  baseline = capped(Meter.of(with_event_morning(1100)), calendar, event)
+  expect baseline.eligible_days == in_july([21, 17, 16, 14, 13, 10, 9, 8, 7, 6])
+  expect baseline.chosen_days == in_july([13, 21, 6, 16, 9])
+  expect baseline.mornings == MorningTotals { event_day: 1100, chosen_days: 5000 }
+  expect baseline.hours == [
+    HourlyBaseline { hour: 14, unadjusted: 2001, adjusted: 2201 },
+    HourlyBaseline { hour: 15, unadjusted: 3000, adjusted: 3300 },
+  ]
+}
+
+test "an unusual morning moves the baseline by twenty percent at most" {
+  expect adjusted(capped(Meter.of(with_event_morning(1500)), calendar, event)) == [2401, 3600]
+  expect adjusted(capped(Meter.of(with_event_morning(500)), calendar, event)) == [1601, 2400]
+}
+
+test "cutting power during the event doesn't lower the baseline" {
+  readings = with_event_morning(1100) + readings_from(july(22), 14, [0, 0])
+  expect adjusted(capped(Meter.of(readings), calendar, event)) == [2201, 3300]
+}
+
+test "a reading that's needed is asked for, and an older day doesn't stand in for it" {
+  (day, hour) = each((22, 13), (7, 15), (13, 12))
+  readings = with_event_morning(1100).filter(r => r.date != july(day) or r.hour != hour)
+  expect capped(Meter.of(readings), calendar, event) fails :missing_reading(july(day), hour)
+}
+
+test "readings that disagree are refused if they're needed" {
+  readings = with_event_morning(1100) + readings_from(july(7), 14, [1])
+  expect capped(Meter.of(readings), calendar, event) fails :conflicting_readings(july(7), 14)
+}
+
+test "gaps and conflicts that can't affect the figures are accepted" {
+  readings = with_event_morning(1100).filter(r => r.date != july(7) or r.hour != 12)
+    + readings_from(july(19), 14, [1])
+
+  expect adjusted(capped(Meter.of(readings), calendar, event)) == [2201, 3300]
+}
