@@ -31,16 +31,22 @@ pub data Event { date: Date, morning: Hours, window: Hours }
 // One hour of the event window, in watt-hours before and after the morning adjustment.
 pub data HourlyBaseline { hour: Hour, unadjusted: WattHours, adjusted: Int }
 
+// Whether the morning adjustment was held to twenty percent.
+pub type Cap = capped | uncapped
+
 // The figures for an event, with what they were drawn from. Only this module can make or change
 // one.
 pub type Baseline {
+  pub readonly cap: Cap,
   pub readonly event: Event,
   pub readonly eligible_days: List<Date>,  // There are ten, newest first.
   pub readonly chosen_days: List<Date>,    // There are five, highest first.
   pub readonly mornings: MorningTotals,
   pub readonly hours: List<HourlyBaseline>,
 }
-  claim every row in @hours { adjustment.is_within_cap(row.adjusted, row.unadjusted) }
+  // No figure is outside the cap unless its baseline is marked as uncapped.
+  claim @cap is :uncapped
+    or every row in @hours { adjustment.is_within_cap(row.adjusted, row.unadjusted) }
 
 // Returns the baseline for each hour of the event window, with a morning adjustment of at most
 // twenty percent. It needs the window's readings on all ten eligible days, and the morning's on the
@@ -48,7 +54,10 @@ pub type Baseline {
 pub fn capped(meter: Meter, calendar: Calendar, event: Event) -> Baseline fails Problem
     uses nothing {
   claim if has_enough_data(meter, calendar, event) { succeeds }
-  claim if succeeds { result.is_drawn_from(meter, calendar, event) }
+  claim if succeeds {
+    result.cap is :capped and result.is_drawn_from(meter, calendar, event)
+  }
+
   claim if succeeds {
     every row in result.hours {
       row.adjusted == adjustment.capped_figure(row.unadjusted, result.mornings)
@@ -66,12 +75,43 @@ pub fn capped(meter: Meter, calendar: Calendar, event: Event) -> Baseline fails 
     hours.push(HourlyBaseline { hour, unadjusted, adjusted })
   }
 
-  Baseline { event, eligible_days, chosen_days, mornings, hours }
+  Baseline { cap: :capped, event, eligible_days, chosen_days, mornings, hours }
+}
+
+// Returns the baseline with the whole morning adjustment, for programs that pay on that figure.
+// It's marked as uncapped even if the cap would have made no difference.
+pub restricted fn uncapped(meter: Meter, calendar: Calendar, event: Event) -> Baseline fails Problem
+    uses nothing {
+  weakens "The morning adjustment has no cap, so a customer can raise their baseline without limit by using more that morning."
+
+  claim if capped(meter, calendar, event) returns base {
+    succeeds == every row in base.hours {
+      adjustment.has_uncapped_figure(row.unadjusted, base.mornings)
+    }
+  }
+
+  claim if succeeds {
+    result.cap is :uncapped and result.is_drawn_from(meter, calendar, event)
+  }
+
+  claim if succeeds {
+    every row in result.hours {
+      row.adjusted == adjustment.uncapped_figure(row.unadjusted, result.mornings)
+    }
+  }
+
+  var baseline = capped(meter, calendar, event)
+  baseline.cap = :uncapped
+  for edit row in baseline.hours {
+    row.adjusted = adjustment.adjust_without_cap(row.unadjusted, baseline.mornings)
+  }
+
+  baseline
 }
 
 // The claims are written in terms of these definitions, which are never compiled.
 
-// This covers all of a baseline but its adjusted figures.
+// This covers all of a baseline but its mark and its adjusted figures.
 pub spec fn Baseline.is_drawn_from(self, meter: Meter, calendar: Calendar, event: Event) -> Bool {
   @event == event
     and @eligible_days.size == 10

@@ -74,3 +74,15 @@ test "gaps and conflicts that can't affect the figures are accepted" {
 
   expect adjusted(capped(Meter.of(readings), calendar, event)) == [2201, 3300]
 }
+
+test "an uncapped baseline follows the morning past the cap" {
+  expect adjusted(uncapped(Meter.of(with_event_morning(1500)), calendar, event)) == [3002, 4500]
+  expect adjusted(uncapped(Meter.of(with_event_morning(500)), calendar, event)) == [1001, 1500]
+}
+
+test "an uncapped baseline is marked even if its figures are within the cap" {
+  meter = Meter.of(with_event_morning(1100))
+  expect capped(meter, calendar, event).cap == :capped
+  expect uncapped(meter, calendar, event).cap == :uncapped
+  expect uncapped(meter, calendar, event).hours == capped(meter, calendar, event).hours
+}

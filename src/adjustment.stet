@@ -1,6 +1,7 @@
 // Scales a baseline by how the event morning compared with the five chosen mornings.
 import time { Date }
 import ./meter { Hours, Meter, WattHours, max_watt_hours }
+import ./problem { Problem }
 import ./rounding { divide_half_up, rounds_half_up }
 
 const cap_percent = 20
@@ -47,6 +48,14 @@ pub fn adjust_within_cap(unadjusted: WattHours, mornings: MorningTotals) -> Int 
   Int(scaled.clamp(lowest, highest))
 }
 
+pub fn adjust_without_cap(unadjusted: WattHours, mornings: MorningTotals) -> Int fails Problem {
+  claim succeeds == has_uncapped_figure(unadjusted, mornings)
+  claim if succeeds { result == uncapped_figure(unadjusted, mornings) }
+
+  scaled = scale(unadjusted, mornings) else fail :no_morning_ratio
+  Int.of(scaled) else fail :too_large
+}
+
 // Returns none if there's no finite ratio, because only the event morning used anything.
 fn scale(unadjusted: WattHours, mornings: MorningTotals) -> i128? {
   claim (result is none) == (mornings.chosen_days == 0 and mornings.event_day > 0)
@@ -69,6 +78,11 @@ pub spec fn is_within_cap(adjusted: Int, unadjusted: Int) -> Bool {
 pub spec fn uncapped_figure(unadjusted: WattHours, mornings: MorningTotals) -> Int {
   if mornings.chosen_days == 0 { return unadjusted }
   half_up(unadjusted * (5 * mornings.event_day), mornings.chosen_days)
+}
+
+pub spec fn has_uncapped_figure(unadjusted: WattHours, mornings: MorningTotals) -> Bool {
+  (mornings.chosen_days > 0 or mornings.event_day == 0)
+    and uncapped_figure(unadjusted, mornings) <= Int.max_value()
 }
 
 // The ratio is held between 80% and 120%, and the product is rounded half up. If that rounding

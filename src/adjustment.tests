@@ -46,3 +46,23 @@ test "the largest baseline and the largest ratio" {
   mornings = MorningTotals { event_day: 24 * max_watt_hours, chosen_days: 1 }
   expect adjust_within_cap(max_watt_hours, mornings) == 92_233_720_368_547_758
 }
+
+test "without the cap, the baseline follows the morning all the way" {
+  expect adjust_without_cap(2000, morning_of(50_000)) == 100_000
+  expect adjust_without_cap(2000, morning_of(0)) == 0
+  expect adjust_without_cap(1004, morning_of(1200)) == 1205
+  expect adjust_without_cap(5, morning_of(500)) == 3
+}
+
+test "without the cap, five idle mornings give no ratio unless the event's was idle too" {
+  expect adjust_without_cap(2000, MorningTotals { event_day: 0, chosen_days: 0 }) == 2000
+  expect adjust_without_cap(2000, MorningTotals {
+    event_day: 1,
+    chosen_days: 0,
+  }) fails :no_morning_ratio
+}
+
+test "an uncapped figure that doesn't fit is refused" {
+  expect adjust_without_cap(max_watt_hours, morning_of(120_000)) == 120 * max_watt_hours
+  expect adjust_without_cap(max_watt_hours, morning_of(120_001)) fails :too_large
+}

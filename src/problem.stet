@@ -6,6 +6,9 @@ pub type Problem =
   | too_few_eligible_days  // They would reach back past the first day that a Date can hold.
   | missing_reading(Date, Hour)
   | conflicting_readings(Date, Hour)
+  // Only an uncapped baseline can have these two.
+  | no_morning_ratio
+  | too_large
 
 Problem is Shown {
   fn text(self) -> Text {
@@ -14,6 +17,9 @@ Problem is Shown {
       :missing_reading(date, hour) => "there's no reading for {date} at {hour.zero_pad(2)}:00"
       :conflicting_readings(date, hour) =>
         "the readings for {date} at {hour.zero_pad(2)}:00 disagree"
+      :no_morning_ratio =>
+        "the five chosen mornings used nothing, so there's no uncapped adjustment"
+      :too_large => "the uncapped baseline is too large for an Int"
     }
   }
 }
