@@ -86,3 +86,17 @@ test "an uncapped baseline is marked even if its figures are within the cap" {
   expect uncapped(meter, calendar, event).cap == :uncapped
   expect uncapped(meter, calendar, event).hours == capped(meter, calendar, event).hours
 }
+
+test "the largest readings, over the longest window and the longest morning" {
+  split = each(1, 23)
+  amounts = [meters.max_watt_hours; 24]
+  meter = Meter.of(july(1).through(july(22)).flat_map(day => readings_from(day, 0, amounts)))
+  all_day = Event {
+    date: july(22),
+    morning: Hours { start: 0, end: split },
+    window: Hours { start: split, end: 24 },
+  }
+
+  expect adjusted(capped(meter, calendar, all_day)) == amounts[split..]
+  expect adjusted(uncapped(meter, calendar, all_day)) == amounts[split..]
+}
