@@ -13,7 +13,7 @@
 2. The five days that are averaged are those of the ten on which I used the most over the event window.
 3. Each hour's unadjusted baseline lies between the smallest and the largest reading of those five days for that hour.
 4. My capped baseline is never under 80% or over 120% of my unadjusted one.
-5. An uncapped figure is always marked as uncapped, and a team that bans it can't get one.
+5. An uncapped figure is always marked as uncapped, and a team that bans it can't get one from this package.
 6. Every figure is a whole number of watt-hours, rounded half up, unless that would break the cap.
 7. I'm never settled on a reading that's missing or in doubt.
 
@@ -21,4 +21,3 @@
 - An event may fall on a weekend or a holiday. Its ten days are still weekdays.
 - Calendar entries on or after the event day have no effect.
 - There's no limit on how far back the ten days may lie.
-- A day with a gap in its readings is still one of the ten. The baseline is refused, and no older day stands in.

@@ -1,2 +1,85 @@
 # baseline
-A Stet package that computes what a customer would have used during a peak event, from the highest five of ten eligible weekdays. SPEC.md describes it.
+A Stet package that computes what a customer would have used during a peak event. It takes the ten most recent weekdays that are neither holidays nor earlier event days, and averages the five with the highest use over the event window. It then scales that by how the event morning compared with those five mornings, by at most twenty percent.
+
+## Using it
+Add it to your program, under a scope of your choice:
+
+    stet add PATH/TO/THIS/FOLDER acme/baseline
+
+```stet
+import acme/baseline { Calendar, Event, Hours, Meter, Reading }
+import time { Date }
+
+fn july(day: Int) -> Date { Date.of(2026, 7, day) else panic("July has that day") }
+
+fn main() {
+  var readings: List<Reading> = [Reading { date: july(22), hour: 10, watt_hours: 1500 }]
+  for date in july(1).through(july(21)) {
+    readings.push(Reading { date, hour: 10, watt_hours: 1000 })
+    readings.push(Reading { date, hour: 14, watt_hours: 2000 })
+  }
+
+  calendar = Calendar { holidays: Set.of([july(20)]), past_events: Set.of([july(15)]) }
+  event = Event {
+    date: july(22),
+    morning: Hours { start: 10, end: 11 },
+    window: Hours { start: 14, end: 15 },
+  }
+
+  result = baseline.capped(Meter.of(readings), calendar, event)
+  for row in result.hours {
+    // This prints "14:00 2000 Wh, capped 2400 Wh".
+    Console.print("{row.hour}:00 {row.unadjusted} Wh, {result.cap} {row.adjusted} Wh")
+  }
+}
+```
+demo/main.stet is a fuller program, which takes its readings from CSV.
+
+| Call | What it does |
+|-|-|
+| `Meter.of(readings)` | Holds one customer's readings, given in any order. One meter serves any number of events. |
+| `capped(meter, calendar, event)` | Returns the `Baseline` for each hour of the event window. |
+| `uncapped(meter, calendar, event)` | Does the same with no cap on the adjustment. See below. |
+| `calendar.eligible_days(date)` | Returns the ten days, so that you know which readings to fetch. |
+| `meter.reading(date, hour)`, `meter.total(date, hours)` | Return what was used in an hour, or over several. |
+
+A `Baseline` also has the ten days, the five that were chosen and the morning totals, so that a customer can check the figures.
+
+Dates and hours are the customer's local ones. Hour 14 runs from 14:00 to 15:00, and `Hours` doesn't include its `end`. The morning has to end by the time the window starts, and the window by midnight. A reading is a whole number of watt-hours, from 0 to about 7.6 × 10^16, which is the most for which five days' total fits in an Int. Building a value that breaks one of these rules panics, so test outside data first, as with `WattHours.of(n)`, or decode it into these types as the demo does.
+
+A baseline needs the window's readings on all ten days, and the morning's on the five chosen days and the event day. Gaps and conflicts in other hours don't matter. A call can fail with one of these cases of `Problem`:
+
+| Problem | Why |
+|-|-|
+| `missing_reading(date, hour)` | A reading that's needed wasn't given. |
+| `conflicting_readings(date, hour)` | It was given more than once, with different values. |
+| `too_few_eligible_days` | The ten days would reach back past the year 0. |
+| `no_morning_ratio` | Uncapped only: the event morning used power, and the five chosen mornings used none. |
+| `too_large` | Uncapped only: a figure doesn't fit in an Int. |
+
+NOTES.md says how ties, idle mornings and rounding at the cap are settled.
+
+## The uncapped figure, and banning it
+With no cap, a customer can raise their baseline without limit by using more on the event morning. So `uncapped` is an opt-out, and its result's `cap` is always `:uncapped`. To ban it, add this line to the `limits` block in your program's package.stet, and a program that calls it won't build:
+
+    nobody may use acme/baseline.uncapped
+
+`nobody may use other opt-outs` bans it too. The ban doesn't stop a program from doing its own arithmetic on the readings or the morning totals.
+
+## What's proved
+These hold for every input, given that Stet's standard library does what it claims.
+- The ten days are the most recent weekdays before the event that are neither holidays nor past events.
+- The five chosen days are those of the ten with the highest use over the window, and a tie goes to the more recent.
+- Each hour's unadjusted baseline is those five days' average, rounded half up, and lies between their smallest and largest reading for that hour.
+- A capped figure is between 80% and 120% of the unadjusted one. It's the unadjusted one times the capped morning ratio, rounded half up, and moved back by one watt-hour if that rounding crossed the cap.
+- An uncapped figure is the unadjusted one times the whole ratio, rounded half up. Every result of `uncapped` is marked as uncapped, and no baseline with a figure outside the cap lacks that mark.
+- No baseline rests on a reading that's missing or in conflict.
+- `capped` succeeds if there are ten eligible days with readings for their mornings and windows, and the event morning has its readings. `uncapped` then fails only if there's no ratio or a figure doesn't fit.
+- The package's calls always end, and never panic.
+
+## What's only tested
+- Which problem is reported, the hour that it names and its wording.
+- That a gap is accepted in the morning of a day that wasn't chosen.
+- That the ban stops a build, and that another program can't change a baseline or its mark (test/ban.sh).
+
+The whole calculation is also compared with a plain model on generated inputs (tests/model.tests).
