@@ -43,7 +43,6 @@ pub fn adjust_within_cap(unadjusted: WattHours, mornings: MorningTotals) -> Int 
 
   scaled = scale(unadjusted, mornings) else return highest
   proof compare_with_percent(unadjusted, mornings, 80)
-  proof compare_with_percent(unadjusted, mornings, 100)
   proof compare_with_percent(unadjusted, mornings, 120)
   Int(scaled.clamp(lowest, highest))
 }

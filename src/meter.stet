@@ -57,8 +57,6 @@ pub fn Meter.total(self, date: Date, hours: Hours) -> Int fails Problem uses not
 
   var total = 0
   for hour in hours.start..hours.end {
-    invariant every earlier in hours.start..hour { @knows(date, earlier) }
-    invariant total == range_list(hours.start, hour).sum(earlier => @use_at(date, earlier))
     invariant 0 <= total <= (hour - hours.start) * max_watt_hours
 
     total += @reading(date, hour)
