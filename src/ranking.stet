@@ -3,7 +3,7 @@ import time { Date, epoch_day }
 import ./calendar { is_newest_first }
 import ./meter { Hours, Meter }
 
-pub const chosen_day_count = 5
+const chosen_day_count = 5
 
 data DayTotal { date: Date, total: Int }
 
