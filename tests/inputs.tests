@@ -1,0 +1,76 @@
+// The claims hold for any values of the package's input types, so they can't show that those types
+// refuse what they should, and accept the rest. These tests do, as a caller would see it.
+import baseline { Event, Hour, Hours, WattHours }
+import json { Json }
+import sim
+import tasks
+import time { Date }
+
+data Decoded<T> { value: T }
+Decoded<T: Json> is Json
+
+fn decodes<T: Json + Owned>(text: Str) -> Bool {
+  json.decode<Decoded<T>>("\{\"value\":{text}}") succeeds
+}
+
+fn hours_json(start: Int, end: Int) -> Text { "\{\"start\":{start},\"end\":{end}}" }
+
+fn every_run_of_hours() -> List<Hours> {
+  var runs = List<Hours>()
+  for start in 0..24 {
+    for end in start + 1..=24 { runs.push(Hours { start, end }) }
+  }
+
+  runs
+}
+
+test "an hour is from 0 to 23" {
+  expect Hour.of(each(0, 23)) is not none
+  expect Hour.of(each(-1, 24)) is none
+}
+
+test "a reading isn't negative, and five whole days of them fit in an Int" {
+  expect WattHours.of(each(0, 76_861_433_640_456_465)) is not none
+  expect WattHours.of(each(-1, 76_861_433_640_456_466)) is none
+}
+
+test "a run of hours has at least one hour, and stays within its day" {
+  for start in -1..=25 {
+    for end in -1..=25 {
+      expect decodes<Hours>(hours_json(start, end)) == (0 <= start < end <= 24)
+    }
+  }
+}
+
+test "an event is accepted exactly when its whole morning is before its window" {
+  runs = every_run_of_hours()
+  for morning in runs {
+    for window in runs {
+      text = "\{\"date\":\"2026-07-22\",\"morning\":{hours_json(morning.start, morning.end)},"
+        + "\"window\":{hours_json(window.start, window.end)}}"
+
+      is_before = every hour in morning.start..morning.end { hour < window.start }
+      expect decodes<Event>(text) == is_before
+    }
+  }
+}
+
+test "building an empty run of hours panics" {
+  sim.allow_panics(1)
+  start = each(0, 14, 23)
+  expect tasks.isolated(() => Hours { start, end: start }) fails tasks.StopReport {
+    reason: :panic,
+    ..,
+  }
+}
+
+test "building an event whose morning runs into its window panics" {
+  sim.allow_panics(1)
+  date = Date { year: 2026, month: 7, day: 22 }
+  morning = Hours { start: each(10, 14), end: each(15, 18) }
+  window = Hours { start: 14, end: 17 }
+  expect tasks.isolated(() => Event { date, morning, window }) fails tasks.StopReport {
+    reason: :panic,
+    ..,
+  }
+}
