@@ -47,6 +47,8 @@ pub type Baseline {
   // No figure is outside the cap unless its baseline is marked as uncapped.
   claim @cap is :uncapped
     or every row in @hours { adjustment.is_within_cap(row.adjusted, row.unadjusted) }
+  // There's always an hour to settle, and a morning to adjust it by.
+  claim not @hours.is_empty() and @event.morning.start < @event.morning.end
 
 // Returns the baseline for each hour of the event window, with a morning adjustment of at most
 // twenty percent. It needs the window's readings on all ten eligible days, and the morning's on the

@@ -1,0 +1,121 @@
+// Proves rules that compare two calls. This file has no `pub module` line, so the package's users
+// can't import it.
+
+must be proved
+
+import time { Date, epoch_day }
+import ./baseline { Baseline, Calendar, Event, Hours, Meter }
+import ./src/ranking { are_highest }
+
+// Cutting power for an event can't lower the customer's baseline, for that event or a later one.
+pub proof fn only_ordinary_use_counts(a: Meter, b: Meter, calendar: Calendar, event: Event) {
+  require agree_on_ordinary_use(a, b, calendar, event)
+
+  claim if baseline.capped(a, calendar, event) returns first
+      and baseline.capped(b, calendar, event) returns second {
+    first == second
+  }
+
+  claim if baseline.uncapped(a, calendar, event) returns first
+      and baseline.uncapped(b, calendar, event) returns second {
+    first == second
+  }
+
+  if baseline.capped(a, calendar, event) returns first
+      and baseline.capped(b, calendar, event) returns second {
+    same_before_adjusting(first, second, a, b, calendar, event)
+  }
+
+  if baseline.uncapped(a, calendar, event) returns first
+      and baseline.uncapped(b, calendar, event) returns second {
+    same_before_adjusting(first, second, a, b, calendar, event)
+  }
+}
+
+// The meters may differ on the event day once the window has started, on any later day, and on
+// weekends, holidays and past events.
+spec fn agree_on_ordinary_use(a: Meter, b: Meter, calendar: Calendar, event: Event) -> Bool {
+  (every hour in 0..event.window.start { a.use_at(event.date, hour) == b.use_at(event.date, hour) })
+    and every day: Date {
+      if calendar.is_eligible(day) and epoch_day(day) < epoch_day(event.date) {
+        every hour in 0..24 { a.use_at(day, hour) == b.use_at(day, hour) }
+      }
+    }
+}
+
+proof fn same_before_adjusting(
+  first: Baseline,
+  second: Baseline,
+  a: Meter,
+  b: Meter,
+  calendar: Calendar,
+  event: Event,
+) {
+  require agree_on_ordinary_use(a, b, calendar, event)
+  require first.is_drawn_from(a, calendar, event), second.is_drawn_from(b, calendar, event)
+
+  claim first.eligible_days == second.eligible_days and first.chosen_days == second.chosen_days
+  claim first.mornings == second.mornings
+  claim every i, row in first.hours { row.unadjusted == second.hours[i].unadjusted }
+
+  same_eligible_days(first.eligible_days, second.eligible_days, calendar, event.date, 10)
+  prove first.eligible_days == second.eligible_days
+  spec days = first.eligible_days
+  prove every day in days {
+    a.use_over(day, event.window) == b.use_over(day, event.window)
+  } by {
+    same_use_over(a, b, day, event.window)
+  }
+
+  prove are_highest(second.chosen_days, days, a, event.window)
+  same_chosen_days(first.chosen_days, second.chosen_days, days, a, event.window, 5)
+  prove first.chosen_days == second.chosen_days
+  same_use_over(a, b, event.date, event.morning)
+  prove every day in first.chosen_days {
+    a.use_over(day, event.morning) == b.use_over(day, event.morning)
+  } by {
+    same_use_over(a, b, day, event.morning)
+  }
+
+  prove every i, row in first.hours { row.unadjusted == second.hours[i].unadjusted } by {
+    sum_same(first.chosen_days, day => a.use_at(day, row.hour), day => b.use_at(day, row.hour))
+  }
+}
+
+proof fn same_use_over(a: Meter, b: Meter, day: Date, hours: Hours) {
+  require every hour in hours.start..hours.end { a.use_at(day, hour) == b.use_at(day, hour) }
+  claim a.use_over(day, hours) == b.use_over(day, hours)
+}
+
+proof fn same_eligible_days(
+  first: [Date],
+  second: [Date],
+  calendar: Calendar,
+  event_date: Date,
+  count: Int,
+) {
+  require 0 <= count <= first.size, first.size == second.size
+  require calendar.are_most_recent(first, event_date), calendar.are_most_recent(second, event_date)
+  claim every i in 0..count { first[i] == second[i] }
+
+  if count > 0 {
+    same_eligible_days(first, second, calendar, event_date, count - 1)
+  }
+}
+
+proof fn same_chosen_days(
+  first: [Date],
+  second: [Date],
+  days: [Date],
+  meter: Meter,
+  window: Hours,
+  count: Int,
+) {
+  require 0 <= count <= first.size, first.size == second.size
+  require are_highest(first, days, meter, window), are_highest(second, days, meter, window)
+  claim every i in 0..count { first[i] == second[i] }
+
+  if count > 0 {
+    same_chosen_days(first, second, days, meter, window, count - 1)
+  }
+}
