@@ -63,8 +63,6 @@ proof fn same_before_adjusting(
   spec days = first.eligible_days
   prove every day in days {
     a.use_over(day, event.window) == b.use_over(day, event.window)
-  } by {
-    same_use_over(a, b, day, event.window)
   }
 
   prove are_highest(second.chosen_days, days, a, event.window)
@@ -73,8 +71,6 @@ proof fn same_before_adjusting(
   same_use_over(a, b, event.date, event.morning)
   prove every day in first.chosen_days {
     a.use_over(day, event.morning) == b.use_over(day, event.morning)
-  } by {
-    same_use_over(a, b, day, event.morning)
   }
 
   prove every i, row in first.hours { row.unadjusted == second.hours[i].unadjusted } by {
