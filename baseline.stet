@@ -56,6 +56,7 @@ pub type Baseline {
 pub fn capped(meter: Meter, calendar: Calendar, event: Event) -> Baseline fails Problem
     uses nothing {
   claim if has_enough_data(meter, calendar, event) { succeeds }
+  claim if fails problem { prevents_baseline(problem, meter, calendar, event) }
   claim if succeeds {
     result.cap is :capped and result.is_drawn_from(meter, calendar, event)
   }
@@ -89,6 +90,14 @@ pub restricted fn uncapped(meter: Meter, calendar: Calendar, event: Event) -> Ba
   claim if capped(meter, calendar, event) returns base {
     succeeds == every row in base.hours {
       adjustment.has_uncapped_figure(row.unadjusted, base.mornings)
+    }
+  }
+
+  claim if fails problem {
+    if capped(meter, calendar, event) returns base {
+      problem == adjustment.uncapped_problem(base.mornings)
+    } else {
+      prevents_baseline(problem, meter, calendar, event)
     }
   }
 
@@ -140,4 +149,22 @@ pub spec fn has_enough_data(meter: Meter, calendar: Calendar, event: Event) -> B
     and every day in days {
       meter.covers(day, event.morning) and meter.covers(day, event.window)
     }
+}
+
+// The problem is real, and any reading that it names is one that the baseline needs.
+pub spec fn prevents_baseline(
+  problem: Problem,
+  meter: Meter,
+  calendar: Calendar,
+  event: Event,
+) -> Bool {
+  if calendar.eligible_days(event.date) returns days {
+    if ranking.highest_days(meter, days, event.window) returns chosen {
+      meter.has_problem(problem, [event.date] + chosen, event.morning.start, event.morning.end)
+    } else {
+      meter.has_problem(problem, days, event.window.start, event.window.end)
+    }
+  } else {
+    problem is :too_few_eligible_days
+  }
 }

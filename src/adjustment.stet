@@ -26,6 +26,10 @@ pub fn morning_totals(
     result.chosen_days == days.sum(day => meter.use_over(day, morning))
   }
 
+  claim if fails problem {
+    meter.has_problem(problem, [event_date] + days, morning.start, morning.end)
+  }
+
   var chosen_days = 0
   for day in days { chosen_days += meter.total(day, morning) }
 
@@ -50,6 +54,7 @@ pub fn adjust_within_cap(unadjusted: WattHours, mornings: MorningTotals) -> Int 
 pub fn adjust_without_cap(unadjusted: WattHours, mornings: MorningTotals) -> Int fails Problem {
   claim succeeds == has_uncapped_figure(unadjusted, mornings)
   claim if succeeds { result == uncapped_figure(unadjusted, mornings) }
+  claim if fails problem { problem == uncapped_problem(mornings) }
 
   scaled = scale(unadjusted, mornings) else fail :no_morning_ratio
   Int.of(scaled) else fail :too_large
@@ -82,6 +87,11 @@ pub spec fn uncapped_figure(unadjusted: WattHours, mornings: MorningTotals) -> I
 pub spec fn has_uncapped_figure(unadjusted: WattHours, mornings: MorningTotals) -> Bool {
   (mornings.chosen_days > 0 or mornings.event_day == 0)
     and uncapped_figure(unadjusted, mornings) <= Int.max_value()
+}
+
+// This only means something if there's no uncapped figure.
+pub spec fn uncapped_problem(mornings: MorningTotals) -> Problem {
+  if mornings.chosen_days == 0 { :no_morning_ratio } else { :too_large }
 }
 
 // The ratio is held between 80% and 120%, and the product is rounded half up. If that rounding

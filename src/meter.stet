@@ -40,6 +40,7 @@ pub fn Meter.of(readings: [Reading]) -> Meter uses nothing {
 pub fn Meter.reading(self, date: Date, hour: Hour) -> WattHours fails Problem uses nothing {
   claim succeeds == @knows(date, hour)
   claim if succeeds { result == @use_at(date, hour) }
+  claim if fails problem { @has_problem(problem, [date], hour, hour + 1) }
 
   match @entries.get((date, hour)) {
     some(:known(watt_hours)) => watt_hours
@@ -54,6 +55,8 @@ pub fn Meter.total(self, date: Date, hours: Hours) -> Int fails Problem uses not
   claim if succeeds {
     result == @use_over(date, hours) and 0 <= result <= 24 * max_watt_hours
   }
+
+  claim if fails problem { @has_problem(problem, [date], hours.start, hours.end) }
 
   var total = 0
   for hour in hours.start..hours.end {
@@ -97,6 +100,19 @@ pub spec fn Meter.knows(self, date: Date, hour: Int) -> Bool {
 
 pub spec fn Meter.covers(self, date: Date, hours: Hours) -> Bool {
   every hour in hours.start..hours.end { @knows(date, hour) }
+}
+
+// The problem names one of those days and an hour in `start..end`, and is true of that hour.
+pub spec fn Meter.has_problem(self, problem: Problem, days: [Date], start: Int, end: Int) -> Bool {
+  match problem {
+    :missing_reading(date, hour) =>
+      days.has(date) and start <= hour < end and not @entries.has((date, hour))
+    :conflicting_readings(date, hour) => days.has(date)
+      and start <= hour < end
+      and @entries.has((date, hour))
+      and not @knows(date, hour)
+    else => false
+  }
 }
 
 // This only means something for an hour that the meter knows.

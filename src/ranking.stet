@@ -17,6 +17,8 @@ pub fn highest_days(meter: Meter, days: [Date], window: Hours) -> List<Date> {
     result.size == 5 and are_highest(result, days, meter, window)
   }
 
+  claim if fails problem { meter.has_problem(problem, days, window.start, window.end) }
+
   var totals = List<DayTotal>()
   for date in days {
     totals.push(DayTotal { date, total: meter.total(date, window) })
