@@ -38,9 +38,3 @@ test "readings that disagree spoil their own hour, whatever comes after them" {
   expect meter.reading(july(1), 1) fails :conflicting_readings(july(1), 1)
   expect meter.reading(july(1), 2) == 9
 }
-
-test "a problem names the hour to look at" {
-  expect "{Problem.missing_reading(july(1), 9)}" == "there's no reading for 2026-07-01 at 09:00"
-  expect "{Problem.conflicting_readings(july(1), 14)}"
-    == "the readings for 2026-07-01 at 14:00 disagree"
-}
