@@ -15,6 +15,9 @@ import ./src/meter as meters
 import ./src/problem
 import ./src/ranking
 
+// A ban only names `uncapped`, so no other call may scale a figure without capping it.
+claim never uses adjustment.scale except [uncapped, adjustment.adjust_within_cap]
+
 pub type Calendar = calendars.Calendar
 pub type Hour = meters.Hour
 pub type Hours = meters.Hours

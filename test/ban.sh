@@ -12,8 +12,8 @@ cp "$package/package.stet" .
 stet add "$package" acme/baseline > log 2>&1 || { cat log; exit 1; }
 cp package.stet without-limits
 
-# Builds a program that has the limit $1, and sets `result` by the statements $2. $3 is an import.
-# Its event morning used twice as much as any other.
+# Builds a program that has the limit $1, and sets `result` by the statements $2. $3 goes above
+# main. Its event morning used twice as much as any other.
 build() {
   { cat without-limits; printf '\nlimits src/main.stet\n  %s\n' "$1"; } > package.stet
   cat > src/main.stet <<PROGRAM
@@ -62,6 +62,10 @@ prints 'uncapped 2000' "$no_ban" "$uncapped"
 prints 'capped 1200' "$ban" "$capped"
 refused '^src/main.stet.*over-limits' "$ban" "$uncapped"
 refused '^src/main.stet.*over-limits' 'nobody may use other opt-outs' "$uncapped"
+refused 'missing-uses.*baseline.uncapped' "$no_ban" "$capped" \
+  'fn hidden(meter: Meter, calendar: Calendar, event: Event) uses nothing {
+  _ = baseline.uncapped(meter, calendar, event)
+}'
 refused private-field "$no_ban" "var $uncapped; result.cap = :capped"
 refused private-field "$ban" "var $capped; result.hours[0].adjusted = 2000"
 refused unknown-module "$ban" "$capped; _ = adjustment.adjust_without_cap(1000, result.mornings)" \
