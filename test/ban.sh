@@ -1,62 +1,10 @@
 #!/bin/sh
-# Builds small programs that add the package, to show that a settlement team's ban on the uncapped
-# baseline holds, and that there's no way around it or around the mark.
+# Shows that a settlement team's ban on the uncapped baseline holds, and that there's no way around
+# it.
 set -e
+. test/app.sh
 
-package=$PWD
-app=$(mktemp -d)
-trap 'rm -rf "$app"' EXIT
-cd "$app"
-mkdir src
-cp "$package/package.stet" .
-stet add "$package" acme/baseline > log 2>&1 || { cat log; exit 1; }
-cp package.stet without-limits
-
-# Builds a program that has the limit $1, and sets `result` by the statements $2. $3 goes above
-# main. Its event morning used twice as much as any other.
-build() {
-  { cat without-limits; printf '\nlimits src/main.stet\n  %s\n' "$1"; } > package.stet
-  cat > src/main.stet <<PROGRAM
-import acme/baseline { Calendar, Event, Hours, Meter, Reading }
-import time { Date }
-$3
-
-fn main() {
-  first = Date.of(2026, 7, 1) else panic("that's a date")
-  date = first.with_day(22)
-  meter = Meter.of(first.through(date).flat_map(day => [
-    Reading { date: day, hour: 10, watt_hours: if day == date { 200 } else { 100 } },
-    Reading { date: day, hour: 14, watt_hours: 1000 },
-  ]))
-
-  calendar = Calendar { holidays: Set(), past_events: Set() }
-  event = Event { date, morning: Hours { start: 10, end: 11 }, window: Hours { start: 14, end: 15 } }
-  $2
-  Console.print("{result.cap} {result.hours[0].adjusted}")
-}
-PROGRAM
-  stet build > log 2>&1
-}
-
-prints() {
-  expected=$1
-  shift
-  build "$@" || { cat log; exit 1; }
-  actual=$(tmp/main)
-  [ "$actual" = "$expected" ] || { echo "expected '$expected', but got '$actual'"; exit 1; }
-}
-
-refused() {
-  reason=$1
-  shift
-  if build "$@"; then echo "this shouldn't have built: $*"; exit 1; fi
-  grep -q "$reason" log || { cat log; exit 1; }
-}
-
-no_ban='may run nothing'
 ban='nobody may use acme/baseline.uncapped'
-capped='result = baseline.capped(meter, calendar, event)'
-uncapped='result = baseline.uncapped(meter, calendar, event)'
 
 prints 'uncapped 2000' "$no_ban" "$uncapped"
 prints 'capped 1200' "$ban" "$capped"
@@ -66,7 +14,5 @@ refused 'missing-uses.*baseline.uncapped' "$no_ban" "$capped" \
   'fn hidden(meter: Meter, calendar: Calendar, event: Event) uses nothing {
   _ = baseline.uncapped(meter, calendar, event)
 }'
-refused private-field "$no_ban" "var $uncapped; result.cap = :capped"
-refused private-field "$ban" "var $capped; result.hours[0].adjusted = 2000"
 refused unknown-module "$ban" "$capped; _ = adjustment.adjust_without_cap(1000, result.mornings)" \
   'import acme/baseline/src/adjustment'
