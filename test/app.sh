@@ -36,12 +36,16 @@ PROGRAM
   stet build > log 2>&1
 }
 
+expect_output() {
+  actual=$(tmp/main)
+  [ "$actual" = "$1" ] || { echo "expected '$1', but got '$actual'"; exit 1; }
+}
+
 prints() {
   expected=$1
   shift
   build "$@" || { cat log; exit 1; }
-  actual=$(tmp/main)
-  [ "$actual" = "$expected" ] || { echo "expected '$expected', but got '$actual'"; exit 1; }
+  expect_output "$expected"
 }
 
 refused() {

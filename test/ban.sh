@@ -5,6 +5,7 @@ set -e
 . test/app.sh
 
 ban='nobody may use acme/baseline.uncapped'
+grep -qxF "    $ban" "$package/README.md" || { echo "README.md should give the line '$ban'"; exit 1; }
 
 prints 'uncapped 2000' "$no_ban" "$uncapped"
 prints 'capped 1200' "$ban" "$capped"
