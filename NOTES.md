@@ -16,6 +16,8 @@
 5. An uncapped figure is always marked as uncapped, and a team that bans it can't get one from this package.
 6. Every figure is a whole number of watt-hours, rounded half up, unless that would break the cap.
 7. I'm never settled on a reading that's missing or in doubt.
+8. Cutting power during an event's window never lowers my baseline, for that event or for a later one whose calendar lists it.
+9. I'm never refused a baseline over a reading that it doesn't need.
 
 ## Other rules
 - An event may fall on a weekend or a holiday. Its ten days are still weekdays.

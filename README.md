@@ -45,7 +45,7 @@ demo/main.stet is a fuller program, which takes its readings from CSV.
 
 A `Baseline` also has the ten days, the five that were chosen and the morning totals, so that a customer can check the figures.
 
-Dates and hours are the customer's local ones. Hour 14 runs from 14:00 to 15:00, and `Hours` doesn't include its `end`. The morning has to end by the time the window starts, and the window by midnight. A reading is a whole number of watt-hours, from 0 to about 7.6 × 10^16, which is the most for which five days' total fits in an Int. Building a value that breaks one of these rules panics, so test outside data first, as with `WattHours.of(n)`, or decode it into these types as the demo does.
+Dates and hours are the customer's local ones. Hour 14 runs from 14:00 to 15:00, and `Hours` doesn't include its `end`. The morning and the window each have at least one hour. The morning has to end by the time the window starts, and the window by midnight. A reading is a whole number of watt-hours, from 0 to about 7.6 × 10^16, which is the most for which five days' total fits in an Int. Building a value that breaks one of these rules panics, so test outside data first, as with `WattHours.of(n)`, or decode it into these types as the demo does.
 
 A baseline needs the window's readings on all ten days, and the morning's on the five chosen days and the event day. Gaps and conflicts in other hours don't matter. A call can fail with one of these cases of `Problem`:
 
@@ -67,19 +67,31 @@ With no cap, a customer can raise their baseline without limit by using more on 
 `nobody may use other opt-outs` bans it too. The ban doesn't stop a program from doing its own arithmetic on the readings or the morning totals.
 
 ## What's proved
-These hold for every input, given that Stet's standard library does what it claims.
+These hold for every input, given that Stet's standard library does what it claims. Some of its claims are assumed, and not proved.
 - The ten days are the most recent weekdays before the event that are neither holidays nor past events.
 - The five chosen days are those of the ten with the highest use over the window, and a tie goes to the more recent.
 - Each hour's unadjusted baseline is those five days' average, rounded half up, and lies between their smallest and largest reading for that hour.
 - A capped figure is between 80% and 120% of the unadjusted one. It's the unadjusted one times the capped morning ratio, rounded half up, and moved back by one watt-hour if that rounding crossed the cap.
 - An uncapped figure is the unadjusted one times the whole ratio, rounded half up. Every result of `uncapped` is marked as uncapped, and no baseline with a figure outside the cap lacks that mark.
+- A baseline has a figure for each hour of the window, and neither its window nor its morning is empty.
+- Cutting power during the window can't lower a baseline, capped or uncapped. Two meters that both give a baseline give the same one, if they only differ once the window has started, or on earlier weekends, holidays and past events (proved.stet).
 - No baseline rests on a reading that's missing or in conflict.
 - `capped` succeeds if there are ten eligible days with readings for their mornings and windows, and the event morning has its readings. `uncapped` then fails only if there's no ratio or a figure doesn't fit.
+- When `capped` or `uncapped` fails, the problem is a true one, as in the table above. Any reading that it names is one that the baseline needs, so a gap or a conflict in any other hour is accepted.
 - The package's calls always end, and never panic.
 
+The compiler also checks that no call but `uncapped` reaches the package's scaling without going through the cap.
+
+The proofs start from the values that you pass in. They can't tell that a past event is missing from your calendar, or that a reading is in the wrong time zone. They don't say which problem is reported when there are several, and they don't cover the demo.
+
+## What's checked at run time
+The rules for `Hour`, `WattHours`, `Hours` and `Event` are checked when your program builds or decodes one, unless its compiler can prove them. The proofs rely on those rules.
+
 ## What's only tested
-- Which problem is reported, the hour that it names and its wording.
-- That a gap is accepted in the morning of a day that wasn't chosen.
-- That the ban stops a build, and that another program can't change a baseline or its mark (test/ban.sh).
+- That those four types accept what they should, and refuse the rest. Every run of hours is tried, as is every pair of a morning and a window (tests/inputs.tests).
+- The wording of each of the five problems.
+- That the ban stops a build (test/ban.sh).
+- That another program can't change any field of a baseline, build one of its own, or leave a field out of a `Calendar`, an `Event`, an `Hours` or a `Reading` (test/misuse.sh).
+- That the example above builds, and prints what it says (test/readme.sh), and what the demo prints.
 
 The whole calculation is also compared with a plain model on generated inputs (tests/model.tests).

@@ -43,6 +43,7 @@ spec fn agree_on_ordinary_use(a: Meter, b: Meter, calendar: Calendar, event: Eve
     }
 }
 
+// The adjusted figures are worked out from these parts alone, so they then agree too.
 proof fn same_before_adjusting(
   first: Baseline,
   second: Baseline,
@@ -83,6 +84,8 @@ proof fn same_use_over(a: Meter, b: Meter, day: Date, hours: Hours) {
   claim a.use_over(day, hours) == b.use_over(day, hours)
 }
 
+// Only one list of a given size can be the most recent days, and the next lemma shows the same of
+// the highest. Each goes by induction on the first `count` days.
 proof fn same_eligible_days(
   first: [Date],
   second: [Date],
