@@ -1,3 +1,4 @@
+import json { Json }
 import ./src/helpers { in_july, july, readings_from }
 
 const calendar = Calendar { holidays: Set.of([july(20)]), past_events: Set.of([july(15)]) }
@@ -85,6 +86,23 @@ test "an uncapped baseline is marked even if its figures are within the cap" {
   expect capped(meter, calendar, event).cap == :capped
   expect uncapped(meter, calendar, event).cap == :uncapped
   expect uncapped(meter, calendar, event).hours == capped(meter, calendar, event).hours
+}
+
+// A Baseline can't be printed or encoded, so its rows are what a caller passes on.
+data Statement { rows: List<HourlyBaseline> }
+Statement is Json
+
+test "an uncapped figure keeps its mark when its row is printed or saved alone" {
+  meter = Meter.of(with_event_morning(each(500, 1100, 1500)))
+  for row in uncapped(meter, calendar, event).hours {
+    expect "{row}".contains("uncapped")
+    expect json.encode(Statement { rows: [row] }).contains(`"uncapped"`)
+  }
+
+  for row in capped(meter, calendar, event).hours {
+    expect not "{row}".contains("uncapped")
+    expect json.encode(Statement { rows: [row] }).contains(`"capped"`)
+  }
 }
 
 test "the largest readings, over the longest window and the longest morning" {
