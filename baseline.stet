@@ -31,8 +31,9 @@ pub type WattHours = meters.WattHours
 pub data Event { date: Date, morning: Hours, window: Hours }
   where morning.end <= window.start, "the morning has to end by the time the window starts"
 
-// One hour of the event window, in watt-hours before and after the morning adjustment.
-pub data HourlyBaseline { hour: Hour, unadjusted: WattHours, adjusted: Int }
+// One hour of the event window, in watt-hours before and after the morning adjustment. It has a
+// mark of its own, since it may be printed or saved without its baseline.
+pub data HourlyBaseline { hour: Hour, unadjusted: WattHours, adjusted: Int, cap: Cap }
 
 // Whether the morning adjustment was held to twenty percent.
 pub type Cap = capped | uncapped
@@ -50,6 +51,8 @@ pub type Baseline {
   // No figure is outside the cap unless its baseline is marked as uncapped.
   claim @cap is :uncapped
     or every row in @hours { adjustment.is_within_cap(row.adjusted, row.unadjusted) }
+  // Each figure carries its baseline's mark.
+  claim every row in @hours { row.cap == @cap }
   // There's always an hour to settle, and a morning to adjust it by.
   claim not @hours.is_empty() and @event.morning.start < @event.morning.end
 
@@ -78,7 +81,7 @@ pub fn capped(meter: Meter, calendar: Calendar, event: Event) -> Baseline fails 
   for hour in event.window.start..event.window.end {
     unadjusted = average.average_at(meter, chosen_days, hour)
     adjusted = adjustment.adjust_within_cap(unadjusted, mornings)
-    hours.push(HourlyBaseline { hour, unadjusted, adjusted })
+    hours.push(HourlyBaseline { hour, unadjusted, adjusted, cap: :capped })
   }
 
   Baseline { cap: :capped, event, eligible_days, chosen_days, mornings, hours }

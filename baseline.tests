@@ -43,8 +43,8 @@ test "an example that was worked by hand" {
   expect baseline.chosen_days == in_july([13, 21, 6, 16, 9])
   expect baseline.mornings == MorningTotals { event_day: 1100, chosen_days: 5000 }
   expect baseline.hours == [
-    HourlyBaseline { hour: 14, unadjusted: 2001, adjusted: 2201 },
-    HourlyBaseline { hour: 15, unadjusted: 3000, adjusted: 3300 },
+    HourlyBaseline { hour: 14, unadjusted: 2001, adjusted: 2201, cap: :capped },
+    HourlyBaseline { hour: 15, unadjusted: 3000, adjusted: 3300, cap: :capped },
   ]
 }
 
