@@ -60,7 +60,7 @@ A baseline needs the window's readings on all ten days, and the morning's on the
 NOTES.md says how ties, idle mornings and rounding at the cap are settled.
 
 ## The uncapped figure, and banning it
-With no cap, a customer can raise their baseline without limit by using more on the event morning. So `uncapped` is an opt-out, and its result's `cap` is always `:uncapped`. To ban it, add this line to the `limits` block in your program's package.stet, and a program that calls it won't build:
+With no cap, a customer can raise their baseline without limit by using more on the event morning. So `uncapped` is an opt-out, and `cap` is always `:uncapped`, both on its result and on each row of `hours`. So a row that you print or save keeps its mark. To ban it, add this line to the `limits` block in your program's package.stet, and a program that calls it won't build:
 
     nobody may use acme/baseline.uncapped
 
@@ -72,7 +72,7 @@ These hold for every input, given that Stet's standard library does what it clai
 - The five chosen days are those of the ten with the highest use over the window, and a tie goes to the more recent.
 - Each hour's unadjusted baseline is those five days' average, rounded half up, and lies between their smallest and largest reading for that hour.
 - A capped figure is between 80% and 120% of the unadjusted one. It's the unadjusted one times the capped morning ratio, rounded half up, and moved back by one watt-hour if that rounding crossed the cap.
-- An uncapped figure is the unadjusted one times the whole ratio, rounded half up. Every result of `uncapped` is marked as uncapped, and no baseline with a figure outside the cap lacks that mark.
+- An uncapped figure is the unadjusted one times the whole ratio, rounded half up. Every result of `uncapped` is marked as uncapped, and no baseline with a figure outside the cap lacks that mark. Each row of a baseline has the same mark as the baseline.
 - A baseline has a figure for each hour of the window, and neither its window nor its morning is empty.
 - Cutting power during the window can't lower a baseline, capped or uncapped. Two meters that both give a baseline give the same one, if they only differ once the window has started, or on earlier weekends, holidays and past events (proved.stet).
 - No baseline rests on a reading that's missing or in conflict.
@@ -91,7 +91,8 @@ The rules for `Hour`, `WattHours`, `Hours` and `Event` are checked when your pro
 - That those four types accept what they should, and refuse the rest. Every run of hours is tried, as is every pair of a morning and a window (tests/inputs.tests).
 - The wording of each of the five problems.
 - That the ban stops a build (test/ban.sh).
-- That another program can't change any field of a baseline, build one of its own, or leave a field out of a `Calendar`, an `Event`, an `Hours` or a `Reading` (test/misuse.sh).
+- That another program can't change any field of a baseline, build one of its own, or leave a field out of a `Calendar`, an `Event`, an `Hours`, an `HourlyBaseline` or a `Reading` (test/misuse.sh).
+- That a row's mark shows when it's printed or written as JSON.
 - That the example above builds, and prints what it says (test/readme.sh), and what the demo prints.
 
 The whole calculation is also compared with a plain model on generated inputs (tests/model.tests).

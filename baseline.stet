@@ -121,6 +121,7 @@ pub restricted fn uncapped(meter: Meter, calendar: Calendar, event: Event) -> Ba
   baseline.cap = :uncapped
   for edit row in baseline.hours {
     row.adjusted = adjustment.adjust_without_cap(row.unadjusted, baseline.mornings)
+    row.cap = :uncapped
   }
 
   baseline

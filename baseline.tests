@@ -85,7 +85,8 @@ test "an uncapped baseline is marked even if its figures are within the cap" {
   meter = Meter.of(with_event_morning(1100))
   expect capped(meter, calendar, event).cap == :capped
   expect uncapped(meter, calendar, event).cap == :uncapped
-  expect uncapped(meter, calendar, event).hours == capped(meter, calendar, event).hours
+  expect uncapped(meter, calendar, event).hours
+    == capped(meter, calendar, event).hours.map(row => HourlyBaseline { ..row, cap: :uncapped })
 }
 
 // A Baseline can't be printed or encoded, so its rows are what a caller passes on.

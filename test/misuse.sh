@@ -15,6 +15,7 @@ for field in $fields; do
 done
 
 refused private-field "$no_ban" "var $uncapped; result.cap = :capped"
+refused private-field "$no_ban" "var $uncapped; result.hours[0].cap = :capped"
 refused private-field "$no_ban" "var $capped; result.hours[0].adjusted = 2000"
 refused private-field "$no_ban" "$uncapped; _ = baseline.Baseline { ..result, cap: :capped }"
 
@@ -31,6 +32,7 @@ incomplete 'Event { date, window: event.window }'
 incomplete 'Event { date, morning: event.morning }'
 incomplete 'Hours { start: 14 }'
 incomplete 'Hours { end: 15 }'
+incomplete 'baseline.HourlyBaseline { hour: 14, unadjusted: 1000, adjusted: 2000 }'
 incomplete 'Reading { hour: 14, watt_hours: 1000 }'
 incomplete 'Reading { date, watt_hours: 1000 }'
 incomplete 'Reading { date, hour: 14 }'
