@@ -91,7 +91,7 @@ The rules for `Hour`, `WattHours`, `Hours` and `Event` are checked when your pro
 - That those four types accept what they should, and refuse the rest. Every run of hours is tried, as is every pair of a morning and a window (tests/inputs.tests).
 - The wording of each of the five problems.
 - That the ban stops a build (test/ban.sh).
-- That another program can't change any field of a baseline, build one of its own, or leave a field out of a `Calendar`, an `Event`, an `Hours`, an `HourlyBaseline` or a `Reading` (test/misuse.sh).
+- That another program can't change any field of a baseline, build one of its own, decode one from JSON, or leave a field out of a `Calendar`, an `Event`, an `Hours`, an `HourlyBaseline` or a `Reading` (test/misuse.sh).
 - That a row's mark shows when it's printed or written as JSON.
 - That the example above builds, and prints what it says (test/readme.sh), and what the demo prints.
 

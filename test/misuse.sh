@@ -19,6 +19,11 @@ refused private-field "$no_ban" "var $uncapped; result.hours[0].cap = :capped"
 refused private-field "$no_ban" "var $capped; result.hours[0].adjusted = 2000"
 refused private-field "$no_ban" "$uncapped; _ = baseline.Baseline { ..result, cap: :capped }"
 
+# If a baseline could be decoded, a caller could read one back with its marks changed.
+refused 'unmet-trait.*Baseline' "$no_ban" "$capped" 'import json { Json }
+data Saved { result: baseline.Baseline }
+Saved is Json'
+
 # With a meter's entries in reach, a caller could clear a conflict.
 refused private-field "$no_ban" "$capped; _ = meter.entries.size"
 
