@@ -7,6 +7,7 @@
 4. **What if those five mornings used nothing?** There's then no ratio. If the event morning used nothing too, the baseline isn't adjusted. Otherwise the capped baseline is 120%, and the uncapped one is refused.
 5. **Which day wins a tie for the highest use?** The more recent one.
 6. **Can a reading be negative,** as when a site exports solar power? No, since the spec's bounds of 80% and 120% assume that a baseline isn't.
+7. **Can there be two events on one day?** The spec doesn't say, and a calendar only has dates. If the second event's morning overlaps the first one's window, a customer who cut power for the first gets a lower baseline for the second: as little as 80% of the unadjusted one if it's capped, and 0 if it isn't. For now, the caller has to choose a morning that ends before the first event. The alternative is to give the calendar each event's hours, and refuse such a morning.
 
 ## What must always hold
 1. The ten days are the most recent weekdays before the event that are neither holidays nor earlier event days.
@@ -16,7 +17,7 @@
 5. An uncapped figure is always marked as uncapped, and a team that bans it can't get one from this package.
 6. Every figure is a whole number of watt-hours, rounded half up, unless that would break the cap.
 7. I'm never settled on a reading that's missing or in doubt.
-8. Cutting power during an event's window never lowers my baseline, for that event or for a later one whose calendar lists it.
+8. Cutting power during an event's window never lowers my baseline, for that event or for one on a later day whose calendar lists it.
 9. I'm never refused a baseline over a reading that it doesn't need.
 
 ## Other rules

@@ -47,6 +47,8 @@ A `Baseline` also has the ten days, the five that were chosen and the morning to
 
 Dates and hours are the customer's local ones. Hour 14 runs from 14:00 to 15:00, and `Hours` doesn't include its `end`. The morning and the window each have at least one hour. The morning has to end by the time the window starts, and the window by midnight. A reading is a whole number of watt-hours, from 0 to about 7.6 × 10^16, which is the most for which five days' total fits in an Int. Building a value that breaks one of these rules panics, so test outside data first, as with `WattHours.of(n)`, or decode it into these types as the demo does.
 
+If a day has two events, give both a morning that ends before the first one starts. Otherwise, cutting power for the first lowers the baseline for the second.
+
 A baseline needs the window's readings on all ten days, and the morning's on the five chosen days and the event day. Gaps and conflicts in other hours don't matter. A call can fail with one of these cases of `Problem`:
 
 | Problem | Why |
@@ -74,7 +76,7 @@ These hold for every input, given that Stet's standard library does what it clai
 - A capped figure is between 80% and 120% of the unadjusted one. It's the unadjusted one times the capped morning ratio, rounded half up, and moved back by one watt-hour if that rounding crossed the cap.
 - An uncapped figure is the unadjusted one times the whole ratio, rounded half up. Every result of `uncapped` is marked as uncapped, and no baseline with a figure outside the cap lacks that mark. Each row of a baseline has the same mark as the baseline.
 - A baseline has a figure for each hour of the window, and neither its window nor its morning is empty.
-- Cutting power during the window can't lower a baseline, capped or uncapped. Two meters that both give a baseline give the same one, if they only differ once the window has started, or on earlier weekends, holidays and past events (proved.stet).
+- Cutting power during an event's window can't lower the baseline, capped or uncapped, for that event or for one on a later day whose calendar lists it. Two meters that both give a baseline give the same one, if they only differ once the window has started, or on earlier weekends, holidays and past events (proved.stet).
 - No baseline rests on a reading that's missing or in conflict.
 - `capped` succeeds if there are ten eligible days with readings for their mornings and windows, and the event morning has its readings. `uncapped` then fails only if there's no ratio or a figure doesn't fit.
 - When `capped` or `uncapped` fails, the problem is a true one, as in the table above. Any reading that it names is one that the baseline needs, so a gap or a conflict in any other hour is accepted.

@@ -7,7 +7,8 @@ import time { Date, epoch_day }
 import ./baseline { Baseline, Calendar, Event, Hours, Meter }
 import ./src/ranking { are_highest }
 
-// Cutting power for an event can't lower the customer's baseline, for that event or a later one.
+// Cutting power for an event can't lower the customer's baseline, for that event or for one on a
+// later day.
 pub proof fn only_ordinary_use_counts(a: Meter, b: Meter, calendar: Calendar, event: Event) {
   require agree_on_ordinary_use(a, b, calendar, event)
 
