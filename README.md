@@ -43,7 +43,7 @@ demo/main.stet is a fuller program, which takes its readings from CSV.
 | `calendar.eligible_days(date)` | Returns the ten days, so that you know which readings to fetch. |
 | `meter.reading(date, hour)`, `meter.total(date, hours)` | Return what was used in an hour, or over several. |
 
-A `Baseline` also has the ten days, the five that were chosen and the morning totals, so that a customer can check the figures.
+A `Baseline` also has the ten days, the five that were chosen and the morning totals, so that a customer can check the figures. Its rows are plain data, so your program can change a copy of one, including its mark.
 
 Dates and hours are the customer's local ones. Hour 14 runs from 14:00 to 15:00, and `Hours` doesn't include its `end`. The morning and the window each have at least one hour. The morning has to end by the time the window starts, and the window by midnight. A reading is a whole number of watt-hours, from 0 to about 7.6 × 10^16, which is the most for which five days' total fits in an Int. Building a value that breaks one of these rules panics, so test outside data first, as with `WattHours.of(n)`, or decode it into these types as the demo does.
 
@@ -82,7 +82,7 @@ These hold for every input, given that Stet's standard library does what it clai
 - When `capped` or `uncapped` fails, the problem is a true one, as in the table above. Any reading that it names is one that the baseline needs, so a gap or a conflict in any other hour is accepted.
 - The package's calls always end, and never panic.
 
-The compiler also checks that no call but `uncapped` reaches the package's scaling without going through the cap.
+The compiler also checks that no call but `uncapped` reaches the package's scaling without going through the cap. It wouldn't catch a new call in the package that did that arithmetic itself.
 
 The proofs start from the values that you pass in. They can't tell that a past event is missing from your calendar, or that a reading is in the wrong time zone. They don't say which problem is reported when there are several, and they don't cover the demo.
 
