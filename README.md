@@ -7,7 +7,7 @@ Add it to your program, under a scope of your choice:
     stet add PATH/TO/THIS/FOLDER acme/baseline
 
 ```stet
-import acme/baseline { Calendar, Event, Hours, Meter, Reading }
+import acme/baseline { Calendar, Event, Hours, Meter, PastEvent, Reading }
 import time { Date }
 
 fn july(day: Int) -> Date { Date.of(2026, 7, day) else panic("July has that day") }
@@ -19,7 +19,11 @@ fn main() {
     readings.push(Reading { date, hour: 14, watt_hours: 2000 })
   }
 
-  calendar = Calendar { holidays: Set.of([july(20)]), past_events: Set.of([july(15)]) }
+  calendar = Calendar {
+    holidays: Set.of([july(20)]),
+    past_events: [PastEvent { date: july(15), window: Hours { start: 14, end: 17 } }],
+  }
+
   event = Event {
     date: july(22),
     morning: Hours { start: 10, end: 11 },
@@ -93,7 +97,7 @@ The rules for `Hour`, `WattHours`, `Hours` and `Event` are checked when your pro
 - That those four types accept what they should, and refuse the rest. Every run of hours is tried, as is every pair of a morning and a window (tests/inputs.tests).
 - The wording of each of the five problems.
 - That the ban stops a build (test/ban.sh).
-- That another program can't change any field of a baseline, build one of its own, decode one from JSON, or leave a field out of a `Calendar`, an `Event`, an `Hours`, an `HourlyBaseline` or a `Reading` (test/misuse.sh).
+- That another program can't change any field of a baseline, build one of its own, decode one from JSON, or leave a field out of a `Calendar`, a `PastEvent`, an `Event`, an `Hours`, an `HourlyBaseline` or a `Reading` (test/misuse.sh).
 - That a row's mark shows when it's printed or written as JSON.
 - That the example above builds, and prints what it says (test/readme.sh), and what the demo prints.
 

@@ -23,6 +23,7 @@ pub type Hour = meters.Hour
 pub type Hours = meters.Hours
 pub type Meter = meters.Meter
 pub type MorningTotals = adjustment.MorningTotals
+pub type PastEvent = calendars.PastEvent
 pub type Problem = problem.Problem
 pub type Reading = meters.Reading
 pub type WattHours = meters.WattHours

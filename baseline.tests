@@ -1,7 +1,10 @@
 import json { Json }
-import ./src/helpers { in_july, july, readings_from }
+import ./src/helpers { in_july, july, past_event, readings_from }
 
-const calendar = Calendar { holidays: Set.of([july(20)]), past_events: Set.of([july(15)]) }
+const calendar = Calendar {
+  holidays: Set.of([july(20)]),
+  past_events: [past_event(july(15), 14, 16)],
+}
 
 const event = Event {
   date: july(22),
@@ -109,10 +112,8 @@ test "an uncapped baseline that doesn't fit is refused, and the capped one isn't
   expect uncapped(meter, calendar, event) fails :too_large
 }
 
-// A calendar has no hours, so it can't say that this morning was another event's window. NOTES.md
-// asks the owner about this.
 test "an earlier event on the same day isn't left out of the morning" {
-  same_day = Calendar { holidays: Set(), past_events: Set.of([event.date]) }
+  same_day = Calendar { holidays: Set(), past_events: [past_event(event.date, 12, 14)] }
   meter = steady_meter(usual_morning: 100, event_morning: 10, window_use: 1000)
   expect adjusted(capped(meter, same_day, event)) == [800, 800]
   expect adjusted(uncapped(meter, same_day, event)) == [100, 100]

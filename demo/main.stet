@@ -1,6 +1,6 @@
 // A program that uses the package. It prints one customer's baseline for an afternoon event, on a
 // day whose morning was unusually busy.
-import baseline { Calendar, Event, Hour, Hours, Meter, Reading, WattHours }
+import baseline { Calendar, Event, Hour, Hours, Meter, PastEvent, Reading, WattHours }
 import csv
 import time { Date }
 
@@ -20,7 +20,11 @@ fn main() {
     watt_hours: row.watt_hours,
   }))
 
-  calendar = Calendar { holidays: Set.of([july(20)]), past_events: Set.of([july(15)]) }
+  calendar = Calendar {
+    holidays: Set.of([july(20)]),
+    past_events: [PastEvent { date: july(15), window: Hours { start: 14, end: 17 } }],
+  }
+
   event = Event {
     date: july(22),
     morning: Hours { start: 10, end: 12 },

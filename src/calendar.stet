@@ -1,14 +1,18 @@
 // Finds the ten days that a baseline is drawn from.
 import time { Date, epoch_day }
+import ./meter { Hours }
 import ./problem { Problem }
 
 const eligible_day_count = 10
 const friday = 5
 const first_day_number = -719_528  // This is 0000-01-01.
 
-// The days that don't show a customer's ordinary use. Neither set has a default, since leaving one
-// out by accident would change what's paid.
-pub data Calendar { holidays: Set<Date>, past_events: Set<Date> }
+// The times that don't show a customer's ordinary use. The events may be in any order, with several
+// on one date. No field of either type has a default, since leaving one out by accident would
+// change what's paid.
+pub data Calendar { holidays: Set<Date>, past_events: List<PastEvent> }
+
+pub data PastEvent { date: Date, window: Hours }
 
 // Returns the ten most recent eligible days before the event, newest first.
 pub fn Calendar.eligible_days(self, event_date: Date) -> List<Date> fails Problem uses nothing {
@@ -16,6 +20,7 @@ pub fn Calendar.eligible_days(self, event_date: Date) -> List<Date> fails Proble
   claim fails == (@eligible_count_before(event_date) < 10)
   claim succeeds or fails :too_few_eligible_days
 
+  event_days = Set.of(@past_events.map(past => past.date))
   var days = List<Date>()
   for number in reverse first_day_number..Int(event_date.day_number()) {
     invariant days.size < 10
@@ -31,7 +36,7 @@ pub fn Calendar.eligible_days(self, event_date: Date) -> List<Date> fails Proble
     }
 
     day = Date.from_day_number(number)
-    if day.weekday() > friday or @holidays.has(day) or @past_events.has(day) { continue }
+    if day.weekday() > friday or @holidays.has(day) or event_days.has(day) { continue }
     days.push(day)
     if days.size == eligible_day_count { return days }
   }
@@ -42,7 +47,9 @@ pub fn Calendar.eligible_days(self, event_date: Date) -> List<Date> fails Proble
 // The claims are written in terms of these definitions, which are never compiled.
 
 pub spec fn Calendar.is_eligible(self, day: Date) -> Bool {
-  1 <= time.weekday_of(day) <= 5 and not @holidays.has(day) and not @past_events.has(day)
+  1 <= time.weekday_of(day) <= 5
+    and not @holidays.has(day)
+    and every past in @past_events { past.date != day }
 }
 
 // The days are eligible, different and before the event, and no eligible day was passed over for an

@@ -1,7 +1,10 @@
-import ./helpers { date, in_july, july }
+import ./helpers { date, in_july, july, past_event }
 
-fn calendar(holidays: [Date], past_events: [Date]) -> Calendar {
-  Calendar { holidays: Set.of(holidays), past_events: Set.of(past_events) }
+fn calendar(holidays: [Date], event_days: [Date]) -> Calendar {
+  Calendar {
+    holidays: Set.of(holidays),
+    past_events: event_days.map(day => past_event(day, 14, 17)),
+  }
 }
 
 test "weekends and the event day itself are skipped" {
@@ -12,6 +15,18 @@ test "weekends and the event day itself are skipped" {
 test "holidays and past events are skipped, and a day may be both" {
   days = calendar(in_july([20, 14]), in_july([14, 21, 9])).eligible_days(july(22))
   expect days == in_july([17, 16, 15, 13, 10, 8, 7, 6, 3, 2])
+}
+
+test "a day with any event is skipped whole, whatever its hours and however many it has" {
+  (start, end) = each((0, 1), (14, 17), (23, 24), (0, 24))
+  past_events = [
+    past_event(july(21), start, end),
+    past_event(july(16), start, end),
+    past_event(july(21), 14, 17),
+  ]
+
+  days = Calendar { holidays: Set(), past_events }.eligible_days(july(22))
+  expect days == in_july([20, 17, 15, 14, 13, 10, 9, 8, 7, 6])
 }
 
 test "entries on a weekend, on the event day or after it change nothing" {

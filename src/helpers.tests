@@ -1,5 +1,6 @@
 import time { Date }
-import ./meter { Hour, Reading }
+import ./calendar { PastEvent }
+import ./meter { Hour, Hours, Reading }
 
 pub fn date(text: Str) -> Date { Date.parse(text) else panic("a test's date is valid") }
 
@@ -7,6 +8,10 @@ pub fn date(text: Str) -> Date { Date.parse(text) else panic("a test's date is v
 pub fn july(day: Int) -> Date { Date.of(2026, 7, day) else panic("July has that day") }
 
 pub fn in_july(days: [Int]) -> List<Date> { days.map(day => july(day)) }
+
+pub fn past_event(date: Date, start: Hour, end: Int) -> PastEvent {
+  PastEvent { date, window: Hours { start, end } }
+}
 
 // These are the eligible days for an event on July 22nd, if the calendar is empty.
 pub fn ten_days() -> List<Date> { in_july([21, 20, 17, 16, 15, 14, 13, 10, 9, 8]) }

@@ -27,7 +27,7 @@ fn main() {
     Reading { date: day, hour: 14, watt_hours: 1000 },
   ]))
 
-  calendar = Calendar { holidays: Set(), past_events: Set() }
+  calendar = Calendar { holidays: Set(), past_events: [] }
   event = Event { date, morning: Hours { start: 10, end: 11 }, window: Hours { start: 14, end: 15 } }
   $2
   Console.print("{result.cap} {result.hours[0].adjusted}")

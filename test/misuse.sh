@@ -31,7 +31,9 @@ refused private-field "$no_ban" "$capped; _ = meter.entries.size"
 incomplete() { refused missing-field "$no_ban" "$capped; _ = $1"; }
 
 incomplete 'Calendar { holidays: Set() }'
-incomplete 'Calendar { past_events: Set() }'
+incomplete 'Calendar { past_events: [] }'
+incomplete 'baseline.PastEvent { date }'
+incomplete 'baseline.PastEvent { window: event.window }'
 incomplete 'Event { morning: event.morning, window: event.window }'
 incomplete 'Event { date, window: event.window }'
 incomplete 'Event { date, morning: event.morning }'

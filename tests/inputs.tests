@@ -1,6 +1,6 @@
 // The claims hold for any values of the package's input types, so they can't show that those types
 // refuse what they should, and accept the rest. These tests do, as a caller would see it.
-import baseline { Event, Hour, Hours, WattHours }
+import baseline { Calendar, Event, Hour, Hours, WattHours }
 import json { Json }
 import sim
 import tasks
@@ -14,6 +14,8 @@ fn decodes<T: Json + Owned>(text: Str) -> Bool {
 }
 
 fn hours_json(start: Int, end: Int) -> Text { "\{\"start\":{start},\"end\":{end}}" }
+
+fn calendar_json(events: Str) -> Text { "\{\"holidays\":[],\"past_events\":[{events}]}" }
 
 fn every_run_of_hours() -> List<Hours> {
   var runs = List<Hours>()
@@ -53,6 +55,12 @@ test "an event is accepted exactly when its whole morning is before its window" 
       expect decodes<Event>(text) == is_before
     }
   }
+}
+
+test "a calendar's event has to have its window, and may be listed twice" {
+  listed = `{"date":"2026-07-22","window":{"start":10,"end":12}}`
+  expect decodes<Calendar>(calendar_json("{listed},{listed}"))
+  expect not decodes<Calendar>(calendar_json(each(`{"date":"2026-07-22"}`, `"2026-07-22"`)))
 }
 
 test "building an empty run of hours panics" {

@@ -1,6 +1,6 @@
 // Compares the package with a slow, plain model that's written from the spec and shares no code
 // with it. The model counts days back from the event, and has no dates, sorting or division.
-import baseline { Calendar, Event, Hours, Meter, Reading }
+import baseline { Calendar, Event, Hours, Meter, PastEvent, Reading }
 import random
 import time { Date }
 
@@ -18,10 +18,12 @@ table Spread | limit: Int {
   wide       | 300
 }
 
+data Listed { days_ago: DaysAgo, window: Hours }
+
 data Case {
   weekday: Weekday,
   holidays: List<DaysAgo>,
-  past_events: List<DaysAgo>,
+  past_events: List<Listed>,
   morning_length: Length,
   window_length: Length,
   spread: Spread,
@@ -57,7 +59,8 @@ fn model_days(case: Case) -> List<Int> {
   var days = List<Int>(), weekday = Int(case.weekday)
   for days_ago in 1..days_of_history {
     weekday = if weekday == 0 { 6 } else { weekday - 1 }
-    is_listed = (case.holidays + case.past_events).any(listed => listed == days_ago)
+    is_listed = case.holidays.any(holiday => holiday == days_ago)
+      or case.past_events.any(past => past.days_ago == days_ago)
     if weekday <= 4 and not is_listed and days.size < 10 { days.push(days_ago) }
   }
 
@@ -104,7 +107,10 @@ test "the package agrees with the model, with its readings in any order" (case: 
   meter = Meter.of(readings)
   calendar = Calendar {
     holidays: Set.of(case.holidays.map(days_ago => case.date(days_ago))),
-    past_events: Set.of(case.past_events.map(days_ago => case.date(days_ago))),
+    past_events: case.past_events.map(past => PastEvent {
+      date: case.date(past.days_ago),
+      window: past.window,
+    }),
   }
 
   event = Event { date: case.date(0), morning: case.morning(), window: case.window() }
