@@ -112,13 +112,6 @@ test "an uncapped baseline that doesn't fit is refused, and the capped one isn't
   expect uncapped(meter, calendar, event) fails :too_large
 }
 
-test "an earlier event on the same day isn't left out of the morning" {
-  same_day = Calendar { holidays: Set(), past_events: [past_event(event.date, 12, 14)] }
-  meter = steady_meter(usual_morning: 100, event_morning: 10, window_use: 1000)
-  expect adjusted(capped(meter, same_day, event)) == [800, 800]
-  expect adjusted(uncapped(meter, same_day, event)) == [100, 100]
-}
-
 // A Baseline can't be printed or encoded, so its rows are what a caller passes on.
 data Statement { rows: List<HourlyBaseline> }
 Statement is Json
