@@ -7,8 +7,35 @@ import time { Date, epoch_day }
 import ./baseline { Baseline, Calendar, Event, Hours, Meter }
 import ./src/ranking { are_highest }
 
-// Cutting power for an event can't lower the customer's baseline, for that event or for one on a
-// later day.
+// Cutting power during the calendar's events can't lower the customer's baseline for any event, on
+// the same day or another.
+pub proof fn cutting_power_costs_nothing(
+  usual: Meter,
+  cut: Meter,
+  calendar: Calendar,
+  event: Event,
+) {
+  require every day: Date {
+    every hour in 0..24 {
+      calendar.has_event_at(day, hour) or usual.use_at(day, hour) == cut.use_at(day, hour)
+    }
+  }
+
+  claim if baseline.capped(usual, calendar, event) returns first
+      and baseline.capped(cut, calendar, event) returns second {
+    first == second
+  }
+
+  claim if baseline.uncapped(usual, calendar, event) returns first
+      and baseline.uncapped(cut, calendar, event) returns second {
+    first == second
+  }
+
+  only_ordinary_use_counts(usual, cut, calendar, event)
+}
+
+// A baseline only depends on ordinary use. This also covers the event's own window, whether or not
+// the calendar lists it.
 pub proof fn only_ordinary_use_counts(a: Meter, b: Meter, calendar: Calendar, event: Event) {
   require agree_on_ordinary_use(a, b, calendar, event)
 
@@ -33,10 +60,13 @@ pub proof fn only_ordinary_use_counts(a: Meter, b: Meter, calendar: Calendar, ev
   }
 }
 
-// The meters may differ on the event day once the window has started, on any later day, and on
-// weekends, holidays and past events.
+// The meters may differ on the event day during a listed event or once the window has started, on
+// any later day, and on earlier weekends, holidays and event days.
 spec fn agree_on_ordinary_use(a: Meter, b: Meter, calendar: Calendar, event: Event) -> Bool {
-  (every hour in 0..event.window.start { a.use_at(event.date, hour) == b.use_at(event.date, hour) })
+  (every hour in 0..event.window.start {
+    calendar.has_event_at(event.date, hour)
+      or a.use_at(event.date, hour) == b.use_at(event.date, hour)
+  })
     and every day: Date {
       if calendar.is_eligible(day) and epoch_day(day) < epoch_day(event.date) {
         every hour in 0..24 { a.use_at(day, hour) == b.use_at(day, hour) }

@@ -52,6 +52,12 @@ pub spec fn Calendar.is_eligible(self, day: Date) -> Bool {
     and every past in @past_events { past.date != day }
 }
 
+pub spec fn Calendar.has_event_at(self, date: Date, hour: Int) -> Bool {
+  any past in @past_events {
+    past.date == date and past.window.start <= hour < past.window.end
+  }
+}
+
 // The days are eligible, different and before the event, and no eligible day was passed over for an
 // older one.
 pub spec fn Calendar.are_most_recent(self, days: [Date], event_date: Date) -> Bool {
