@@ -7,11 +7,10 @@
 4. **What if those five mornings used nothing?** There's then no ratio. If the event morning used nothing too, the baseline isn't adjusted. Otherwise the capped baseline is 120%, and the uncapped one is refused.
 5. **Which day wins a tie for the highest use?** The more recent one.
 6. **Can a reading be negative,** as when a site exports solar power? No, since the spec's bounds of 80% and 120% assume that a baseline isn't.
-7. **Can there be two events on one day?** The spec doesn't say, and a calendar only has dates. If the second event's morning overlaps the first one's window, a customer who cut power for the first gets a lower baseline for the second: as little as 80% of the unadjusted one if it's capped, and 0 if it isn't. For now, the caller has to choose a morning that ends before the first event. The alternative is to give the calendar each event's hours, and refuse such a morning.
-8. **Is the average rounded before it's scaled?** Yes, so that a customer can work out the adjusted figure from the unadjusted one that they're shown. An average of 2,000.6 Wh and a ratio of 1.5 give 3,002 Wh uncapped. Scaling the exact average would give 3,001 Wh.
-9. **What about the day that the clocks change?** Every day is taken to have 24 hours. A baseline that needs the skipped hour is refused. So is one that needs the repeated hour, unless its two readings are equal, and then they count once. The alternative is to take a time zone, and skip or add up those hours.
-10. **Does a ban have to hide the morning ratio?** It's read as a ban on the function alone. A capped baseline shows its morning totals so that a customer can check it, and a program can work out the uncapped figure from those. Hiding them wouldn't stop that, since the program has the readings.
-11. **Should a refusal list every problem?** It gives one, so a caller with several bad readings finds them one call at a time.
+7. **Is the average rounded before it's scaled?** Yes, so that a customer can work out the adjusted figure from the unadjusted one that they're shown. An average of 2,000.6 Wh and a ratio of 1.5 give 3,002 Wh uncapped. Scaling the exact average would give 3,001 Wh.
+8. **What about the day that the clocks change?** Every day is taken to have 24 hours. A baseline that needs the skipped hour is refused. So is one that needs the repeated hour, unless its two readings are equal, and then they count once. The alternative is to take a time zone, and skip or add up those hours.
+9. **Does a ban have to hide the morning ratio?** It's read as a ban on the function alone. A capped baseline shows its morning totals so that a customer can check it, and a program can work out the uncapped figure from those. Hiding them wouldn't stop that, since the program has the readings.
+10. **Should a refusal list every problem?** It gives one, so a caller with several bad readings finds them one call at a time.
 
 ## What must always hold
 1. The ten days are the most recent weekdays before the event that are neither holidays nor earlier event days.
@@ -21,10 +20,11 @@
 5. An uncapped figure is always marked as uncapped, and a team that bans it can't get one from this package.
 6. Every figure is a whole number of watt-hours, rounded half up, unless that would break the cap.
 7. I'm never settled on a reading that's missing or in doubt.
-8. Cutting power during an event's window never lowers my baseline, for that event or for one on a later day whose calendar lists it.
+8. Cutting power during the window of an event in my calendar never lowers my baseline for any event, on that day or another, capped or uncapped. Nor does cutting it during the window of the event that's being settled, listed or not.
 9. I'm never refused a baseline over a reading that it doesn't need.
+10. I'm refused over my morning only when one of its hours really is in the window of an event listed for that date.
 
 ## Other rules
 - An event may fall on a weekend or a holiday. Its ten days are still weekdays.
-- Calendar entries on or after the event day have no effect.
+- Holidays on or after the event day have no effect, and nor do events on later days.
 - There's no limit on how far back the ten days may lie.

@@ -51,12 +51,15 @@ A `Baseline` also has the ten days, the five that were chosen and the morning to
 
 Dates and hours are the customer's local ones. Hour 14 runs from 14:00 to 15:00, and `Hours` doesn't include its `end`. The morning and the window each have at least one hour. The morning has to end by the time the window starts, and the window by midnight. A reading is a whole number of watt-hours, from 0 to about 7.6 × 10^16, which is the most for which five days' total fits in an Int. Building a value that breaks one of these rules panics, so test outside data first, as with `WattHours.of(n)`, or decode it into these types as the demo does.
 
-If a day has two events, give both a morning that ends before the first one starts. Otherwise, cutting power for the first lowers the baseline for the second.
+The calendar lists each event with its date and its window, in any order, and may have several for one date. An earlier day with any event on it is skipped whole. If an hour of the morning is in the window of an event that's listed for the same date, the baseline is refused, and you have to choose another morning. One that ends as that window starts, or starts as it ends, is accepted. You can keep one calendar for the whole season, since it makes no difference if you list the event that's being settled, one that starts later, or the same one twice.
+
+**An event that's missing from the calendar can't be allowed for.** Its hours count as ordinary use, so a customer who cut power for it may get a lower baseline, with no warning.
 
 A baseline needs the window's readings on all ten days, and the morning's on the five chosen days and the event day. Gaps and conflicts in other hours don't matter. A call can fail with one of these cases of `Problem`:
 
 | Problem | Why |
 |-|-|
+| `morning_overlaps_event(date, hour)` | The morning overlaps a listed event, and this is the earliest hour that does. It comes ahead of any other problem, whatever the readings. |
 | `missing_reading(date, hour)` | A reading that's needed wasn't given. |
 | `conflicting_readings(date, hour)` | It was given more than once, with different values. |
 | `too_few_eligible_days` | The ten days would reach back past the year 0. |
@@ -80,22 +83,23 @@ These hold for every input, given that Stet's standard library does what it clai
 - A capped figure is between 80% and 120% of the unadjusted one. It's the unadjusted one times the capped morning ratio, rounded half up, and moved back by one watt-hour if that rounding crossed the cap.
 - An uncapped figure is the unadjusted one times the whole ratio, rounded half up. Every result of `uncapped` is marked as uncapped, and no baseline with a figure outside the cap lacks that mark. Each row of a baseline has the same mark as the baseline.
 - A baseline has a figure for each hour of the window, and neither its window nor its morning is empty.
-- Cutting power during an event's window can't lower the baseline, capped or uncapped, for that event or for one on a later day whose calendar lists it. Two meters that both give a baseline give the same one, if they only differ once the window has started, or on earlier weekends, holidays and past events (proved.stet).
+- Cutting power during the window of an event in the calendar can't lower the baseline for any event, on that day or another, capped or uncapped. Two meters that both give a baseline give the same one, if they only differ during listed events, once the settled event's window has started, or on earlier weekends, holidays and event days (proved.stet).
+- `capped` and `uncapped` fail with `morning_overlaps_event` exactly when an hour of the morning is in the window of an event listed for that date, whatever else is wrong. It gives that date and the earliest such hour.
 - No baseline rests on a reading that's missing or in conflict.
-- `capped` succeeds if there are ten eligible days with readings for their mornings and windows, and the event morning has its readings. `uncapped` then fails only if there's no ratio or a figure doesn't fit.
+- `capped` succeeds if there are ten eligible days with readings for their mornings and windows, and the event morning has its readings and overlaps no listed event. `uncapped` then fails only if there's no ratio or a figure doesn't fit.
 - When `capped` or `uncapped` fails, the problem is a true one, as in the table above. Any reading that it names is one that the baseline needs, so a gap or a conflict in any other hour is accepted.
 - The package's calls always end, and never panic.
 
 The compiler also checks that no call but `uncapped` reaches the package's scaling without going through the cap. It wouldn't catch a new call in the package that did that arithmetic itself.
 
-The proofs start from the values that you pass in. They can't tell that a past event is missing from your calendar, or that a reading is in the wrong time zone. They don't say which problem is reported when there are several, and they don't cover the demo.
+The proofs start from the values that you pass in. They can't tell that a past event is missing from your calendar, or that a reading is in the wrong time zone. Apart from an overlap, they don't say which problem is reported when there are several, and they don't cover the demo.
 
 ## What's checked at run time
 The rules for `Hour`, `WattHours`, `Hours` and `Event` are checked when your program builds or decodes one, unless its compiler can prove them. The proofs rely on those rules.
 
 ## What's only tested
 - That those four types accept what they should, and refuse the rest. Every run of hours is tried, as is every pair of a morning and a window (tests/inputs.tests).
-- The wording of each of the five problems.
+- The wording of each of the six problems.
 - That the ban stops a build (test/ban.sh).
 - That another program can't change any field of a baseline, build one of its own, decode one from JSON, or leave a field out of a `Calendar`, a `PastEvent`, an `Event`, an `Hours`, an `HourlyBaseline` or a `Reading` (test/misuse.sh).
 - That a row's mark shows when it's printed or written as JSON.

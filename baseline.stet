@@ -59,10 +59,14 @@ pub type Baseline {
 
 // Returns the baseline for each hour of the event window, with a morning adjustment of at most
 // twenty percent. It needs the window's readings on all ten eligible days, and the morning's on the
-// five chosen days and the event day.
+// five chosen days and the event day. The morning can't overlap an event in the calendar.
 pub fn capped(meter: Meter, calendar: Calendar, event: Event) -> Baseline fails Problem
     uses nothing {
-  claim if has_enough_data(meter, calendar, event) { succeeds }
+  claim if calendar.is_clear(event.date, event.morning)
+      and has_enough_data(meter, calendar, event) {
+    succeeds
+  }
+
   claim if fails problem { prevents_baseline(problem, meter, calendar, event) }
   claim if succeeds {
     result.cap is :capped and result.is_drawn_from(meter, calendar, event)
@@ -72,6 +76,11 @@ pub fn capped(meter: Meter, calendar: Calendar, event: Event) -> Baseline fails 
     every row in result.hours {
       row.adjusted == adjustment.capped_figure(row.unadjusted, result.mornings)
     }
+  }
+
+  // Otherwise, cutting power for that other event would lower this one's baseline.
+  if calendars.first_event_hour(calendar, event.date, event.morning) is some(hour) {
+    fail :morning_overlaps_event(event.date, hour)
   }
 
   eligible_days = calendar.eligible_days(event.date)
@@ -133,6 +142,7 @@ pub restricted fn uncapped(meter: Meter, calendar: Calendar, event: Event) -> Ba
 // This covers all of a baseline but its mark and its adjusted figures.
 pub spec fn Baseline.is_drawn_from(self, meter: Meter, calendar: Calendar, event: Event) -> Bool {
   @event == event
+    and calendar.is_clear(event.date, event.morning)
     and @eligible_days.size == 10
     and calendar.are_most_recent(@eligible_days, event.date)
     and (every day in @eligible_days { meter.covers(day, event.window) })
@@ -159,14 +169,19 @@ pub spec fn has_enough_data(meter: Meter, calendar: Calendar, event: Event) -> B
     }
 }
 
-// The problem is real, and any reading that it names is one that the baseline needs.
+// The problem is real, and any reading that it names is one that the baseline needs. An overlap
+// comes ahead of any other problem.
 pub spec fn prevents_baseline(
   problem: Problem,
   meter: Meter,
   calendar: Calendar,
   event: Event,
 ) -> Bool {
-  if calendar.eligible_days(event.date) returns days {
+  if not calendar.is_clear(event.date, event.morning) {
+    problem is :morning_overlaps_event(date, hour)
+      and date == event.date
+      and calendar.is_first_event_hour(hour, date, event.morning)
+  } else if calendar.eligible_days(event.date) returns days {
     if ranking.highest_days(meter, days, event.window) returns chosen {
       meter.has_problem(problem, [event.date] + chosen, event.morning.start, event.morning.end)
     } else {

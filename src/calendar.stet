@@ -1,6 +1,6 @@
-// Finds the ten days that a baseline is drawn from.
+// Finds the ten days that a baseline is drawn from, and any event that overlaps its morning.
 import time { Date, epoch_day }
-import ./meter { Hours }
+import ./meter { Hour, Hours }
 import ./problem { Problem }
 
 const eligible_day_count = 10
@@ -44,6 +44,19 @@ pub fn Calendar.eligible_days(self, event_date: Date) -> List<Date> fails Proble
   fail :too_few_eligible_days
 }
 
+// Returns the earliest of those hours that's in the window of an event on that date.
+pub fn first_event_hour(calendar: Calendar, date: Date, hours: Hours) -> Hour? {
+  claim (result is none) == calendar.is_clear(date, hours)
+  claim if result is some(hour) { calendar.is_first_event_hour(hour, date, hours) }
+
+  overlapping = calendar.past_events.filter(
+    past => past.date == date and past.window.start < hours.end and hours.start < past.window.end
+  )
+  first = overlapping.map(past => max(past.window.start, hours.start)).min()
+  prove if first is some(hour) { calendar.has_event_at(date, hour) }
+  first
+}
+
 // The claims are written in terms of these definitions, which are never compiled.
 
 pub spec fn Calendar.is_eligible(self, day: Date) -> Bool {
@@ -56,6 +69,16 @@ pub spec fn Calendar.has_event_at(self, date: Date, hour: Int) -> Bool {
   any past in @past_events {
     past.date == date and past.window.start <= hour < past.window.end
   }
+}
+
+pub spec fn Calendar.is_clear(self, date: Date, hours: Hours) -> Bool {
+  every hour in hours.start..hours.end { not @has_event_at(date, hour) }
+}
+
+pub spec fn Calendar.is_first_event_hour(self, hour: Int, date: Date, hours: Hours) -> Bool {
+  hours.start <= hour < hours.end
+    and @has_event_at(date, hour)
+    and every earlier in hours.start..hour { not @has_event_at(date, earlier) }
 }
 
 // The days are eligible, different and before the event, and no eligible day was passed over for an

@@ -3,6 +3,7 @@ import ./meter { Hour }
 
 // Why a baseline couldn't be computed.
 pub type Problem =
+  | morning_overlaps_event(Date, Hour)  // This is the earliest hour that does.
   | too_few_eligible_days  // They would reach back past the first day that a Date can hold.
   | missing_reading(Date, Hour)
   | conflicting_readings(Date, Hour)
@@ -13,6 +14,8 @@ pub type Problem =
 Problem is Shown {
   fn text(self) -> Text {
     match self {
+      :morning_overlaps_event(date, hour) =>
+        "the morning overlaps another event on {date} at {hour.zero_pad(2)}:00"
       :too_few_eligible_days => "there aren't ten eligible days before the event"
       :missing_reading(date, hour) => "there's no reading for {date} at {hour.zero_pad(2)}:00"
       :conflicting_readings(date, hour) =>

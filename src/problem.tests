@@ -1,6 +1,8 @@
 import ./helpers { july }
 
 test "a problem names the hour to look at" {
+  expect "{Problem.morning_overlaps_event(july(1), 9)}"
+    == "the morning overlaps another event on 2026-07-01 at 09:00"
   expect "{Problem.missing_reading(july(1), 9)}" == "there's no reading for 2026-07-01 at 09:00"
   expect "{Problem.missing_reading(july(22), 14)}" == "there's no reading for 2026-07-22 at 14:00"
   expect "{Problem.conflicting_readings(july(1), 14)}"

@@ -55,6 +55,16 @@ fn nearest(numerator: Int, denominator: Int) -> Int {
   whole
 }
 
+fn model_overlap(case: Case) -> Int? {
+  for hour in case.morning().start..case.morning().end {
+    for past in case.past_events {
+      if past.days_ago == 0 and past.window.start <= hour < past.window.end { return hour }
+    }
+  }
+
+  none
+}
+
 fn model_days(case: Case) -> List<Int> {
   var days = List<Int>(), weekday = Int(case.weekday)
   for days_ago in 1..days_of_history {
@@ -114,6 +124,12 @@ test "the package agrees with the model, with its readings in any order" (case: 
   }
 
   event = Event { date: case.date(0), morning: case.morning(), window: case.window() }
+  if model_overlap(case) is some(hour) {
+    expect baseline.capped(meter, calendar, event) fails :morning_overlaps_event(event.date, hour)
+    expect baseline.uncapped(meter, calendar, event) fails :morning_overlaps_event(event.date, hour)
+    return
+  }
+
   expected =
     List.filled_by(case.window_length, i => model_figures(case, usage, event.window.start + i))
 
