@@ -99,6 +99,8 @@ The rules for `Hour`, `WattHours`, `Hours` and `Event` are checked when your pro
 
 ## What's only tested
 - That those four types accept what they should, and refuse the rest. Every run of hours is tried, as is every pair of a morning and a window (tests/inputs.tests).
+- That cutting power during a listed event can't get a baseline refused, and that it makes no difference to list an event twice, or to list the settled event or a later one (tests/same_day.tests).
+- That a calendar whose events have no windows doesn't decode.
 - The wording of each of the six problems.
 - That the ban stops a build (test/ban.sh).
 - That another program can't change any field of a baseline, build one of its own, decode one from JSON, or leave a field out of a `Calendar`, a `PastEvent`, an `Event`, an `Hours`, an `HourlyBaseline` or a `Reading` (test/misuse.sh).
