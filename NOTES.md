@@ -1,16 +1,7 @@
 # Notes
 
 ## Open questions about the spec
-1. **Which wins when rounding half up would break the cap?** 120% of 1,004 Wh is 1,204.8 Wh, which rounds to 1,205 Wh and so is over the cap. The cap wins: a capped figure is the nearest whole watt-hour that's inside it, here 1,204 Wh. The same goes for 80%.
-2. **Which hours are "the morning"?** The spec doesn't say, and programs differ, so the caller gives them with each event. They have to be over by the time that the event window starts.
-3. **Which days is the event morning compared with?** "Those days" is read as the five that were averaged, and not all ten.
-4. **What if those five mornings used nothing?** There's then no ratio. If the event morning used nothing too, the baseline isn't adjusted. Otherwise the capped baseline is 120%, and the uncapped one is refused.
-5. **Which day wins a tie for the highest use?** The more recent one.
-6. **Can a reading be negative,** as when a site exports solar power? No, since the spec's bounds of 80% and 120% assume that a baseline isn't.
-7. **Is the average rounded before it's scaled?** Yes, so that a customer can work out the adjusted figure from the unadjusted one that they're shown. An average of 2,000.6 Wh and a ratio of 1.5 give 3,002 Wh uncapped. Scaling the exact average would give 3,001 Wh.
-8. **What about the day that the clocks change?** Every day is taken to have 24 hours. A baseline that needs the skipped hour is refused. So is one that needs the repeated hour, unless its two readings are equal, and then they count once. The alternative is to take a time zone, and skip or add up those hours.
-9. **Does a ban have to hide the morning ratio?** It's read as a ban on the function alone. A capped baseline shows its morning totals so that a customer can check it, and a program can work out the uncapped figure from those. Hiding them wouldn't stop that, since the program has the readings.
-10. **Should a refusal list every problem?** It gives one, so a caller with several bad readings finds them one call at a time.
+There are none.
 
 ## What must always hold
 1. The ten days are the most recent weekdays before the event that are neither holidays nor earlier event days.
@@ -28,3 +19,13 @@
 - An event may fall on a weekend or a holiday. Its ten days are still weekdays.
 - Holidays on or after the event day have no effect, and nor do events on later days.
 - There's no limit on how far back the ten days may lie.
+- If rounding half up would break the cap, the cap wins. 120% of 1,004 Wh gives 1,204 Wh, and the same goes for 80%.
+- The caller gives the morning's hours with each event, and they have to be over by the time that its window starts.
+- The event morning is compared with the five days that were averaged, and not all ten.
+- If neither those five mornings nor the event morning used anything, the baseline isn't adjusted. If only the event morning used power, the capped baseline is 120%, and the uncapped one is refused.
+- A tie for the highest use goes to the more recent day.
+- A reading can't be negative, even if a site exports power.
+- The average is rounded before it's scaled. An average of 2,000.6 Wh and a ratio of 1.5 give 3,002 Wh uncapped.
+- Every day has 24 hours, even when the clocks change. A baseline that needs the skipped hour is refused. So is one that needs the repeated hour, unless its two readings are equal, and then they count once.
+- A ban covers the function `uncapped` alone. A capped baseline still shows its morning totals.
+- A refusal gives one problem, even if there are several.
