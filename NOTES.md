@@ -1,19 +1,22 @@
 # Notes
 
 ## Open questions about the spec
-There are none.
+- **Should a statement be saved as anything but text?** One that could be decoded could be made up. So, like a baseline, a statement and its lines have no JSON. They're saved as they print, with the mark. An hour is plain data, and keeps its mark in any format.
 
 ## What must always hold
 1. The ten days are the most recent weekdays before the event that are neither holidays nor earlier event days.
 2. The five days that are averaged are those of the ten on which I used the most over the event window.
 3. Each hour's unadjusted baseline lies between the smallest and the largest reading of those five days for that hour.
 4. My capped baseline is never under 80% or over 120% of my unadjusted one.
-5. An uncapped figure is always marked as uncapped, and a team that bans it can't get one from this package.
+5. An uncapped figure or payment is always marked as uncapped, and a team that bans the uncapped baseline can't get one from this package.
 6. Every figure is a whole number of watt-hours, rounded half up, unless that would break the cap.
 7. I'm never settled on a reading that's missing or in doubt.
 8. Cutting power during the window of an event in my calendar never lowers my baseline for any event, on that day or another, capped or uncapped. Nor does cutting it during the window of the event that's being settled, listed or not.
 9. I'm never refused a baseline over a reading that it doesn't need.
 10. I'm refused over my morning only when one of its hours really is in the window of an event listed for that date.
+11. No hour is paid twice in a statement, and its totals are exactly the sums of its paid lines.
+12. Using less during the window of one of my season's events never lowers my payment for that event or any other, capped or uncapped.
+13. Every figure in my statement is exact, but for each payment, which is rounded half up once. If one doesn't fit, the whole statement is refused.
 
 ## Other rules
 - An event may fall on a weekend or a holiday. Its ten days are still weekdays.
@@ -27,5 +30,9 @@ There are none.
 - A reading can't be negative, even if a site exports power.
 - The average is rounded before it's scaled. An average of 2,000.6 Wh and a ratio of 1.5 give 3,002 Wh uncapped.
 - Every day has 24 hours, even when the clocks change. A baseline that needs the skipped hour is refused. So is one that needs the repeated hour, unless its two readings are equal, and then they count once.
-- A ban covers the function `uncapped` alone. A capped baseline still shows its morning totals.
+- A ban covers the function `uncapped` and the uncapped statement. A capped baseline still shows its morning totals.
 - A refusal gives one problem, even if there are several.
+- An uncapped baseline that's too large only holds its own line. A saving that's too large refuses the statement, even at a price of zero.
+- Using less can make a statement too large. It's then refused, and never paid at a lower figure.
+- A season's event may share an hour with one that's only in the calendar, and is still paid for it.
+- A window that ends at midnight prints as ending at 24:00.
