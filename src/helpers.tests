@@ -1,6 +1,8 @@
 import time { Date }
+import ../baseline { Event }
 import ./calendar { PastEvent }
 import ./meter { Hour, Hours, Reading }
+import ./schedule { PricedEvent }
 
 pub fn date(text: Str) -> Date { Date.parse(text) else panic("a test's date is valid") }
 
@@ -11,6 +13,12 @@ pub fn in_july(days: [Int]) -> List<Date> { days.map(day => july(day)) }
 
 pub fn past_event(date: Date, start: Hour, end: Int) -> PastEvent {
   PastEvent { date, window: Hours { start, end } }
+}
+
+// Its morning is from 10:00 to 13:00.
+pub fn priced_event(date: Date, start: Hour, end: Int, price: Int = 50) -> PricedEvent {
+  event = Event { date, morning: Hours { start: 10, end: 13 }, window: Hours { start, end } }
+  PricedEvent { event, price }
 }
 
 // These are the eligible days for an event on July 22nd, if the calendar is empty.
