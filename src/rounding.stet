@@ -1,8 +1,8 @@
 // Divides exactly, and rounds once.
 
-// The limits leave room for an Int times a number of watt-hours.
+// The limit leaves room for the product of any two Ints that aren't negative.
 pub fn divide_half_up(numerator: i128, denominator: Int) -> i128 {
-  proved require 0 <= numerator <= 1 << 125 and denominator >= 1
+  proved require 0 <= numerator <= Int.max_value() * Int.max_value() and denominator >= 1
 
   claim rounds_half_up(result, numerator, denominator)
   claim 0 <= result <= numerator
