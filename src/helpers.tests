@@ -1,8 +1,10 @@
 import time { Date }
 import ../baseline { Event }
-import ./calendar { PastEvent }
+import ./calendar { Calendar, PastEvent }
 import ./meter { Hour, Hours, Reading }
 import ./schedule { PricedEvent }
+
+pub const empty_calendar = Calendar { holidays: Set(), past_events: [] }
 
 pub fn date(text: Str) -> Date { Date.parse(text) else panic("a test's date is valid") }
 
@@ -32,4 +34,10 @@ pub fn readings_from(date: Date, first_hour: Hour, amounts: [Int]) -> List<Readi
   }
 
   readings
+}
+
+// Returns those readings, and one of `usual` for every other hour of July.
+pub fn july_readings(special: [Reading], usual: Int = 1000) -> List<Reading> {
+  all = july(1).through(july(31)).flat_map(day => readings_from(day, 0, [usual; 24]))
+  special + all.filter(r => not special.any(other => other.date == r.date and other.hour == r.hour))
 }

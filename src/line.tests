@@ -1,5 +1,4 @@
-import ../baseline { Calendar }
-import ./helpers { july, priced_event, readings_from }
+import ./helpers { empty_calendar, july, priced_event, readings_from }
 import ./meter { Hours, max_watt_hours }
 
 // The window is from 14:00 to 17:00, and usually uses `usual` in each hour.
@@ -9,10 +8,9 @@ fn baseline_of(usual: Int, morning_ratio: Int = 1) -> Baseline {
     readings_from(day, 10, [morning, 0, 0, 0, usual, usual, usual])
   }))
 
-  calendar = Calendar { holidays: Set(), past_events: [] }
   event = priced_event(july(22), 14, 17).event
-  if morning_ratio == 1 { return baseline.capped(meter, calendar, event) }
-  baseline.uncapped(meter, calendar, event)
+  if morning_ratio == 1 { return baseline.capped(meter, empty_calendar, event) }
+  baseline.uncapped(meter, empty_calendar, event)
 }
 
 fn using(amounts: [Int]) -> Meter { Meter.of(readings_from(july(22), 14, amounts)) }
