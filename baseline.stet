@@ -54,6 +54,8 @@ pub type Baseline {
     or every row in @hours { adjustment.is_within_cap(row.adjusted, row.unadjusted) }
   // Each figure carries its baseline's mark.
   claim every row in @hours { row.cap == @cap }
+  // No figure is negative, so taking a reading from one can't overflow.
+  claim every row in @hours { row.adjusted >= 0 }
   // There's always an hour to settle, and a morning to adjust it by.
   claim not @hours.is_empty() and @event.morning.start < @event.morning.end
 

@@ -83,5 +83,7 @@ fn saving_over(hours: [HourlyReduction]) -> Int fails Refusal {
 }
 
 fn payment_for(saving: Int, price: Price) -> Int fails Refusal {
+  proved require saving >= 0
+
   Int.of(divide_half_up(i128(saving) * price, watt_hours_per_kilowatt_hour)) else fail :too_large
 }

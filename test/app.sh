@@ -58,3 +58,10 @@ refused() {
 no_ban='may run nothing'
 capped='result = baseline.capped(meter, calendar, event)'
 uncapped='result = baseline.uncapped(meter, calendar, event)'
+
+season='import acme/baseline/season { PricedEvent }'
+both_seasons="$season
+import acme/baseline/uncapped_season"
+capped_statement='bill = season.settle(meter, calendar, [PricedEvent { event, price: 50 }])'
+uncapped_statement='bill = uncapped_season.settle(meter, calendar, [PricedEvent { event, price: 50 }])'
+print_totals='Console.print("{bill}".lines()[1])'

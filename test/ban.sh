@@ -17,3 +17,22 @@ refused 'missing-uses.*baseline.uncapped' "$no_ban" "$capped" \
 }'
 refused unknown-module "$ban" "$capped; _ = adjustment.adjust_without_cap(1000, result.mornings)" \
   'import acme/baseline/src/adjustment'
+
+# The same line decides for a statement, and lets a capped one through.
+prints 'Total capped: 200 Wh, 10 c, 0 held
+capped 1200' "$ban" "$capped; $capped_statement; $print_totals" "$season"
+prints 'Total capped: 200 Wh, 10 c, 0 held
+capped 1200' 'nobody may use other opt-outs' "$capped; $capped_statement; $print_totals" "$season"
+refused unknown-module "$ban" \
+  "$capped; _ = statement.settle(meter, calendar, [], :uncapped, baseline.capped)" \
+  'import acme/baseline/src/statement'
+
+# An uncapped statement needs a grant, and a grant doesn't lift the ban.
+refused package-not-granted "$no_ban" "$capped; $uncapped_statement" "$both_seasons"
+refused package-not-granted "$ban" "$capped; $uncapped_statement" "$both_seasons"
+echo '  may use baseline.uncapped' >> without-limits
+prints 'Total uncapped: 1000 Wh, 50 c, 0 held
+capped 1200' "$no_ban" "$capped; $uncapped_statement; $print_totals" "$both_seasons"
+refused 'over-limits.*acme/baseline.uncapped' "$ban" "$capped; $uncapped_statement" "$both_seasons"
+refused 'over-limits.*uncapped_season.settle' 'nobody may use other opt-outs' \
+  "$capped; $uncapped_statement" "$both_seasons"
