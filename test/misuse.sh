@@ -1,5 +1,6 @@
 #!/bin/sh
-# Shows that another program can't change or forge a baseline, and can't leave out an input.
+# Shows that another program can't change or forge a baseline or a statement, and can't leave out an
+# input.
 set -e
 . test/app.sh
 
@@ -43,3 +44,33 @@ incomplete 'baseline.HourlyBaseline { hour: 14, unadjusted: 1000, adjusted: 2000
 incomplete 'Reading { hour: 14, watt_hours: 1000 }'
 incomplete 'Reading { date, watt_hours: 1000 }'
 incomplete 'Reading { date, hour: 14 }'
+
+# The same goes for a statement, each of its lines and what a line earned.
+settled="$capped; var $capped_statement; var entry = bill.lines[0]
+  :paid(found) = entry.outcome else panic(\"it's paid\")
+  var paid = found"
+misuse() { refused "$1" "$no_ban" "$settled; $2" "$season"; }
+
+fields='bill.cap bill.lines bill.total_saving bill.total_payment bill.held_count
+  entry.cap entry.event entry.price entry.outcome paid.baseline paid.hours paid.saving paid.payment'
+reads=$(echo "$settled" | sed 's/var //g')
+for field in $fields; do reads="$reads; _ = $field"; done
+prints 'capped 1200' "$no_ban" "$reads" "$season"
+
+for field in $fields; do misuse private-field "other = copy $field; $field = other"; done
+
+misuse private-field 'bill.lines.push(entry)'
+misuse private-field 'paid.hours[0].cap = :uncapped'
+misuse private-field '_ = season.Statement { ..bill, cap: :uncapped }'
+misuse private-field '_ = season.Line { ..entry, cap: :uncapped }'
+misuse private-field '_ = season.Paid { ..paid, payment: 1 }'
+
+for type in Statement Line Paid; do
+  refused "unmet-trait.*$type" "$no_ban" "$capped" "$season
+import json { Json }
+data Saved { kept: season.$type }
+Saved is Json"
+done
+
+misuse missing-field '_ = PricedEvent { event }'
+misuse missing-field '_ = season.HourlyReduction { hour: 14, adjusted: 2, actual: 1, reduction: 1 }'

@@ -2,6 +2,7 @@
 // refuse what they should, and accept the rest. These tests do, as a caller would see it.
 import baseline { Calendar, Event, Hour, Hours, WattHours }
 import json { Json }
+import season { PricedEvent }
 import sim
 import tasks
 import time { Date }
@@ -81,4 +82,12 @@ test "building an event whose morning runs into its window panics" {
     reason: :panic,
     ..,
   }
+}
+
+test "a price that's negative or left out doesn't decode" {
+  event =
+    "\{\"date\":\"2026-07-22\",\"morning\":{hours_json(10, 13)},\"window\":{hours_json(14, 16)}}"
+  expect decodes<PricedEvent>("\{\"event\":{event},\"price\":0}")
+  expect not decodes<PricedEvent>("\{\"event\":{event},\"price\":-1}")
+  expect not decodes<PricedEvent>("\{\"event\":{event}}")
 }
