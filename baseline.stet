@@ -54,6 +54,9 @@ pub type Baseline {
     or every row in @hours { adjustment.is_within_cap(row.adjusted, row.unadjusted) }
   // Each figure carries its baseline's mark.
   claim every row in @hours { row.cap == @cap }
+  // There's one figure for each hour of the window.
+  claim @hours.size == @event.window.end - @event.window.start
+    and every i, row in @hours { row.hour == @event.window.start + i }
   // No figure is negative, so taking a reading from one can't overflow.
   claim every row in @hours { row.adjusted >= 0 }
   // There's always an hour to settle, and a morning to adjust it by.
