@@ -117,6 +117,18 @@ fn payment_for(saving: Int, price: Price) -> Int fails Refusal {
 
 // The claims are written in terms of these definitions, which are never compiled.
 
+pub spec fn Line.paid_hours(self) -> [HourlyReduction] {
+  if @outcome is :paid(paid) { paid.hours } else { [] }
+}
+
+pub spec fn Line.paid_saving(self) -> Int {
+  if @outcome is :paid(paid) { paid.saving } else { 0 }
+}
+
+pub spec fn Line.paid_cents(self) -> Int {
+  if @outcome is :paid(paid) { paid.payment } else { 0 }
+}
+
 // The line is paid on that baseline and the meter's readings, unless one of those is bad.
 pub spec fn Line.is_against(self, meter: Meter, baseline: Baseline) -> Bool {
   @event == baseline.event and @cap == baseline.cap and match @outcome {

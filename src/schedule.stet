@@ -78,7 +78,13 @@ pub spec fn have_same_events(a: [PricedEvent], b: [PricedEvent]) -> Bool {
   (every priced in a { b.has(priced) }) and every priced in b { a.has(priced) }
 }
 
-pub spec fn is_shared(events: [PricedEvent], date: Date, hour: Int) -> Bool {
+pub spec fn have_overlap(events: [PricedEvent]) -> Bool {
+  any date: Date {
+    any hour in 0..24 { is_shared(events, date, hour) }
+  }
+}
+
+spec fn is_shared(events: [PricedEvent], date: Date, hour: Int) -> Bool {
   any a in events {
     any b in events {
       a != b and is_during(a.event, date, hour) and is_during(b.event, date, hour)
