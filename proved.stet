@@ -4,7 +4,7 @@
 must be proved
 
 import time { Date, epoch_day }
-import ./baseline { Baseline, Calendar, Event, Hours, Meter }
+import ./baseline { Baseline, Calendar, Event, Hours, Meter, Problem }
 import ./src/ranking { are_highest }
 
 // Cutting power during the calendar's events can't lower the customer's baseline for any event, on
@@ -32,6 +32,83 @@ pub proof fn cutting_power_costs_nothing(
   }
 
   only_ordinary_use_counts(usual, cut, calendar, event)
+}
+
+// Nor can it get a baseline refused, so long as no reading goes missing or into conflict.
+pub proof fn baseline_is_kept(usual: Meter, cut: Meter, calendar: Calendar, event: Event) {
+  require agree_on_ordinary_use(usual, cut, calendar, event), keeps_readings(usual, cut)
+
+  claim if baseline.capped(usual, calendar, event) returns _ {
+    not baseline.capped(cut, calendar, event) fails
+  }
+
+  claim if baseline.uncapped(usual, calendar, event) returns _ {
+    not baseline.uncapped(cut, calendar, event) fails
+  }
+
+  only_ordinary_use_counts(usual, cut, calendar, event)
+  if baseline.capped(usual, calendar, event) returns first
+      and calendar.eligible_days(event.date) returns days {
+    same_eligible_days(first.eligible_days, days, calendar, event.date, 10)
+    prove first.eligible_days == days
+    if baseline.capped(cut, calendar, event) fails problem {
+      nothing_prevents(problem, first, usual, cut, calendar, event)
+    }
+
+    if baseline.uncapped(cut, calendar, event) fails problem {
+      nothing_prevents(problem, first, usual, cut, calendar, event)
+      prove baseline.capped(cut, calendar, event) returns _
+    }
+
+    if baseline.capped(cut, calendar, event) returns second {
+      prove first == second
+      prove every i, row in second.hours { row.unadjusted == first.hours[i].unadjusted }
+    }
+  }
+}
+
+// The second meter would choose the same days, and it knows every hour that's needed on them.
+proof fn nothing_prevents(
+  problem: Problem,
+  first: Baseline,
+  usual: Meter,
+  cut: Meter,
+  calendar: Calendar,
+  event: Event,
+) {
+  require agree_on_ordinary_use(usual, cut, calendar, event), keeps_readings(usual, cut)
+  require first.is_drawn_from(usual, calendar, event)
+  require calendar.eligible_days(event.date) returns same and first.eligible_days == same
+
+  claim not baseline.prevents_baseline(problem, cut, calendar, event)
+
+  spec days = first.eligible_days
+  prove every day in days {
+    usual.use_over(day, event.window) == cut.use_over(day, event.window)
+  }
+
+  prove are_highest(first.chosen_days, days, cut, event.window)
+  prove every day in days { cut.covers(day, event.window) }
+  prove not cut.has_problem(problem, days, event.window.start, event.window.end)
+  if ranking.highest_days(cut, days, event.window) returns chosen {
+    same_chosen_days(first.chosen_days, chosen, days, cut, event.window, 5)
+    prove first.chosen_days == chosen
+    prove every day in [event.date] + chosen { cut.covers(day, event.morning) }
+    prove not cut.has_problem(
+      problem,
+      [event.date] + chosen,
+      event.morning.start,
+      event.morning.end,
+    )
+  }
+}
+
+spec fn keeps_readings(usual: Meter, cut: Meter) -> Bool {
+  every day: Date {
+    every hour in 0..24 {
+      if usual.knows(day, hour) { cut.knows(day, hour) }
+    }
+  }
 }
 
 // A baseline only depends on ordinary use. This also covers the event's own window, whether or not

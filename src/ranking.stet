@@ -12,6 +12,8 @@ data DayTotal { date: Date, total: Int }
 pub fn highest_days(meter: Meter, days: [Date], window: Hours) -> List<Date> {
   proved require days.size == 10 and is_newest_first(days)
 
+  claim never panics
+  claim terminates
   claim succeeds == every day in days { meter.covers(day, window) }
   claim if succeeds {
     result.size == 5 and are_highest(result, days, meter, window)
@@ -20,7 +22,9 @@ pub fn highest_days(meter: Meter, days: [Date], window: Hours) -> List<Date> {
   claim if fails problem { meter.has_problem(problem, days, window.start, window.end) }
 
   var totals = List<DayTotal>()
-  for date in days {
+  for at, date in days {
+    invariant totals.size == at
+
     totals.push(DayTotal { date, total: meter.total(date, window) })
   }
 
