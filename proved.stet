@@ -5,7 +5,101 @@ must be proved
 
 import time { Date, epoch_day }
 import ./baseline { Baseline, Calendar, Event, Hours, Meter, Problem }
+import ./season { Line, PricedEvent, Statement }
+import ./src/line
 import ./src/ranking { are_highest }
+import ./src/schedule
+import ./uncapped_season
+
+// Using less during the windows of the season's events never lowers the payment for any of them.
+pub proof fn using_less_never_pays_less(
+  usual: Meter,
+  cut: Meter,
+  calendar: Calendar,
+  events: [PricedEvent],
+) {
+  require keeps_readings(usual, cut), only_cuts_during(events, usual, cut)
+
+  claim if season.settle(usual, calendar, events) returns first
+      and season.settle(cut, calendar, events) returns second {
+    pays_at_least(second, first)
+  }
+
+  claim if uncapped_season.settle(usual, calendar, events) returns first
+      and uncapped_season.settle(cut, calendar, events) returns second {
+    pays_at_least(second, first)
+  }
+
+  if schedule.in_order(events) returns ordered
+      and schedule.listed_in(calendar, ordered) returns listed {
+    prove every priced in ordered { agree_on_ordinary_use(usual, cut, listed, priced.event) }
+    if season.settle(usual, calendar, events) returns first
+        and season.settle(cut, calendar, events) returns second {
+      prove every i, before in first.lines { pays_line_at_least(second.lines[i], before) } by {
+        baseline_is_kept(usual, cut, listed, ordered[i].event)
+        only_ordinary_use_counts(usual, cut, listed, ordered[i].event)
+        if before.outcome is :paid(paid) {
+          prove second.lines[i].is_against(cut, paid.baseline)
+          line_pays_no_less(before, second.lines[i], usual, cut, paid.baseline)
+        }
+      }
+    }
+
+    if uncapped_season.settle(usual, calendar, events) returns first
+        and uncapped_season.settle(cut, calendar, events) returns second {
+      prove every i, before in first.lines { pays_line_at_least(second.lines[i], before) } by {
+        baseline_is_kept(usual, cut, listed, ordered[i].event)
+        only_ordinary_use_counts(usual, cut, listed, ordered[i].event)
+        if before.outcome is :paid(paid) {
+          prove second.lines[i].is_against(cut, paid.baseline)
+          line_pays_no_less(before, second.lines[i], usual, cut, paid.baseline)
+        }
+      }
+    }
+  }
+}
+
+spec fn only_cuts_during(events: [PricedEvent], usual: Meter, cut: Meter) -> Bool {
+  every day: Date {
+    every hour in 0..24 {
+      if schedule.has_event_at(events, day, hour) {
+        cut.use_at(day, hour) <= usual.use_at(day, hour)
+      } else {
+        cut.use_at(day, hour) == usual.use_at(day, hour)
+      }
+    }
+  }
+}
+
+spec fn pays_at_least(second: Statement, first: Statement) -> Bool {
+  second.lines.size == first.lines.size
+    and every i, before in first.lines { pays_line_at_least(second.lines[i], before) }
+}
+
+spec fn pays_line_at_least(after: Line, before: Line) -> Bool {
+  after.event == before.event
+    and if before.outcome is :paid(was) {
+      after.outcome is :paid(now) and now.payment >= was.payment
+    }
+}
+
+proof fn line_pays_no_less(before: Line, after: Line, usual: Meter, cut: Meter, found: Baseline) {
+  require before.is_against(usual, found), after.is_against(cut, found), before.price == after.price
+  require keeps_readings(usual, cut)
+  require every day: Date {
+    every hour in 0..24 { cut.use_at(day, hour) <= usual.use_at(day, hour) }
+  }
+
+  claim pays_line_at_least(after, before)
+
+  spec date = found.event.date
+  sum_le(
+    found.hours,
+    row => row.adjusted - usual.use_at(date, row.hour),
+    row => row.adjusted - cut.use_at(date, row.hour),
+  )
+  prove line.exact_saving(usual, found) <= line.exact_saving(cut, found)
+}
 
 // Cutting power during the calendar's events can't lower the customer's baseline for any event, on
 // the same day or another.
