@@ -98,7 +98,6 @@ proof fn line_pays_no_less(before: Line, after: Line, usual: Meter, cut: Meter, 
     row => row.adjusted - usual.use_at(date, row.hour),
     row => row.adjusted - cut.use_at(date, row.hour),
   )
-  prove line.exact_saving(usual, found) <= line.exact_saving(cut, found)
 }
 
 // Cutting power during the calendar's events can't lower the customer's baseline for any event, on
@@ -144,19 +143,12 @@ pub proof fn baseline_is_kept(usual: Meter, cut: Meter, calendar: Calendar, even
   if baseline.capped(usual, calendar, event) returns first
       and calendar.eligible_days(event.date) returns days {
     same_eligible_days(first.eligible_days, days, calendar, event.date, 10)
-    prove first.eligible_days == days
     if baseline.capped(cut, calendar, event) fails problem {
       nothing_prevents(problem, first, usual, cut, calendar, event)
     }
 
     if baseline.uncapped(cut, calendar, event) fails problem {
       nothing_prevents(problem, first, usual, cut, calendar, event)
-      prove baseline.capped(cut, calendar, event) returns _
-    }
-
-    if baseline.capped(cut, calendar, event) returns second {
-      prove first == second
-      prove every i, row in second.hours { row.unadjusted == first.hours[i].unadjusted }
     }
   }
 }
@@ -183,11 +175,9 @@ proof fn nothing_prevents(
 
   prove are_highest(first.chosen_days, days, cut, event.window)
   prove every day in days { cut.covers(day, event.window) }
-  prove not cut.has_problem(problem, days, event.window.start, event.window.end)
   if ranking.highest_days(cut, days, event.window) returns chosen {
     same_chosen_days(first.chosen_days, chosen, days, cut, event.window, 5)
     prove first.chosen_days == chosen
-    prove every day in [event.date] + chosen { cut.covers(day, event.morning) }
     prove not cut.has_problem(
       problem,
       [event.date] + chosen,

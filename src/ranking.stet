@@ -12,8 +12,10 @@ data DayTotal { date: Date, total: Int }
 pub fn highest_days(meter: Meter, days: [Date], window: Hours) -> List<Date> {
   proved require days.size == 10 and is_newest_first(days)
 
+  // A proof that compares two meters has to know that this call ends.
   claim never panics
   claim terminates
+
   claim succeeds == every day in days { meter.covers(day, window) }
   claim if succeeds {
     result.size == 5 and are_highest(result, days, meter, window)
