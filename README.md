@@ -1,5 +1,5 @@
 # baseline
-A Stet package that computes what a customer would have used during a peak event. It takes the ten most recent weekdays that are neither holidays nor earlier event days, and averages the five with the highest use over the event window. It then scales that by how the event morning compared with those five mornings, by at most twenty percent.
+A Stet package that computes what a customer would have used during a peak event. It takes the ten most recent weekdays that are neither holidays nor earlier event days, and averages the five with the highest use over the event window. It then scales that by how the event morning compared with those five mornings, by at most twenty percent. It also settles a whole season of events, with a statement of what each one saved and is paid.
 
 ## Using it
 Add it to your program, under a scope of your choice:
@@ -68,12 +68,82 @@ A baseline needs the window's readings on all ten days, and the morning's on the
 
 NOTES.md says how ties, idle mornings and rounding at the cap are settled.
 
+## Settling a season
+`season.settle` takes one customer's meter, the calendar and the season's events, each with its price in whole cents per kilowatt-hour. It returns a capped `Statement`.
+
+```stet
+import acme/baseline { Calendar, Event, Hours, Meter, Reading }
+import acme/baseline/season { PricedEvent }
+import time { Date }
+
+fn july(day: Int) -> Date { Date.of(2026, 7, day) else panic("July has that day") }
+
+fn afternoon_event(day: Int, price: season.Price) -> PricedEvent {
+  morning = Hours { start: 10, end: 11 }
+  window = Hours { start: 14, end: 15 }
+  PricedEvent { event: Event { date: july(day), morning, window }, price }
+}
+
+fn main() {
+  // The site cuts its use to 1,500 Wh on the 22nd. Its readings for the 23rd haven't come in.
+  var readings = List<Reading>()
+  for date in july(1).through(july(22)) {
+    readings.push(Reading { date, hour: 10, watt_hours: 1000 })
+    readings.push(Reading { date, hour: 14, watt_hours: if date.day == 22 { 1500 } else { 2000 } })
+  }
+
+  calendar = Calendar { holidays: Set.of([july(20)]), past_events: [] }
+  events = [afternoon_event(23, price: 60), afternoon_event(22, price: 50)]
+  statement = season.settle(Meter.of(readings), calendar, events)
+
+  // This prints "2026-07-22 14:00-15:00 capped: 500 Wh at 50 c/kWh, 25 c".
+  // This prints "2026-07-23 14:00-15:00 capped: held, there's no reading for 2026-07-23 at 10:00".
+  // This prints "Total capped: 500 Wh, 25 c, 1 held".
+  Console.print("{statement}")
+
+  for line in statement.lines {
+    :paid(paid) = line.outcome else continue
+    for row in paid.hours {
+      // This prints "14:00 capped 2000 Wh, used 1500 Wh".
+      Console.print("{row.hour}:00 {row.cap} {row.adjusted} Wh, used {row.actual} Wh")
+    }
+  }
+}
+```
+
+| Type | What it has |
+|-|-|
+| `Statement` | `cap`, `lines`, `total_saving`, `total_payment` and `held_count`. The totals are those of the paid lines. |
+| `Line` | `cap`, `event`, `price`, and an `outcome`, which is `:paid(Paid)` or `:held(Problem)`. |
+| `Paid` | `baseline`, `hours`, `saving` in watt-hours and `payment` in cents. |
+| `HourlyReduction` | `cap`, `hour`, the `adjusted` baseline, the `actual` use and the `reduction`, which is the first less the second and may be negative. |
+
+Your program can read all of these, and print a statement, a line or an hour. Only an hour is plain data, which you can encode or change a copy of. Save a statement or a line as its text.
+
+- The events may be in any order, and one that's given twice, alike in every way, counts once. The lines are ordered by date, and then by the window's start.
+- Every event of the season counts as listed in the calendar, even if its line is held. One that's only in the calendar gets no line.
+- A saving is the sum of the line's reductions, or zero if that's negative. Its payment is rounded half up to a whole cent, once for each event. A price may be zero, but not negative.
+- A line is held if its baseline is refused, or else over the earliest hour of its window whose reading is missing or in conflict. The other events are still settled.
+
+The whole call can fail with one of these cases of `Refusal`:
+
+| Refusal | Why |
+|-|-|
+| `events_overlap(date, hour)` | The windows of two different events share an hour, and this is the earliest. Events that differ only in price or morning are different. It comes first, whatever the readings. |
+| `too_large` | A saving, a payment or a total doesn't fit in an Int. |
+
+Each event's baseline reads the whole list of events, so the time grows with the square of their number. A thousand take about 40 ms, and 20,000 about 15 s.
+
 ## The uncapped figure, and banning it
 With no cap, a customer can raise their baseline without limit by using more on the event morning. So `uncapped` is an opt-out, and `cap` is always `:uncapped`, both on its result and on each row of `hours`. So a row that you print or save keeps its mark. To ban it, add this line to the `limits` block in your program's package.stet, and a program that calls it won't build:
 
     nobody may use acme/baseline.uncapped
 
-`nobody may use other opt-outs` bans it too. The ban doesn't stop a program from doing its own arithmetic on the readings or the morning totals.
+The same line bans the uncapped statement, and a capped one still builds. To get an uncapped statement, import acme/baseline/uncapped_season, and call its `settle` in place of `season.settle`. Stet also asks you to grant the package that opt-out, by this line below its entry in your package.stet. The grant doesn't lift a ban.
+
+    may use baseline.uncapped
+
+`nobody may use other opt-outs` bans both too. The ban doesn't stop a program from doing its own arithmetic on the readings or the morning totals.
 
 ## What's proved
 These hold for every input, given that Stet's standard library does what it claims. Some of its claims are assumed, and not proved.
@@ -84,27 +154,36 @@ These hold for every input, given that Stet's standard library does what it clai
 - An uncapped figure is the unadjusted one times the whole ratio, rounded half up. Every result of `uncapped` is marked as uncapped, and no baseline with a figure outside the cap lacks that mark. Each row of a baseline has the same mark as the baseline.
 - A baseline has a figure for each hour of the window, and neither its window nor its morning is empty.
 - Cutting power during the window of an event in the calendar can't lower the baseline for any event, on that day or another, capped or uncapped. Two meters that both give a baseline give the same one, if they only differ during listed events, once the settled event's window has started, or on earlier weekends, holidays and event days (proved.stet).
+- Nor can it get a baseline refused, so long as no reading goes missing or into conflict.
 - `capped` and `uncapped` fail with `morning_overlaps_event` exactly when an hour of the morning is in the window of an event listed for that date, whatever else is wrong. It gives that date and the earliest such hour.
 - No baseline rests on a reading that's missing or in conflict.
 - `capped` succeeds if there are ten eligible days with readings for their mornings and windows, and the event morning has its readings and overlaps no listed event. `uncapped` then fails only if there's no ratio or a figure doesn't fit.
 - When `capped` or `uncapped` fails, the problem is a true one, as in the table above. Any reading that it names is one that the baseline needs, so a gap or a conflict in any other hour is accepted.
 - The package's calls always end, and never panic.
 
+Of a statement, capped or uncapped:
+- It has one line for each different event, in order, with that event's price. Each line's baseline, or its baseline's problem, is what `capped` or `uncapped` gives once the season's events are added to the calendar.
+- A line with a baseline is paid exactly when its window's readings are all known, and is otherwise held over the earliest bad hour. Its reductions, saving and payment are exactly as described above.
+- No hour is paid twice, the totals are the sums of the paid lines, and the number held is right.
+- The statement has the mark of the call that made it, and so do its lines, their baselines and their hours.
+- It's refused with `events_overlap` exactly when two different events share an hour, and that names the earliest. Otherwise it's refused only if a total, worked out with no limit, doesn't fit in an Int.
+- Using less during the season's events never lowers a line's payment or gets it held, so long as no reading goes missing or into conflict (proved.stet). This compares two statements, so it doesn't cover a saving that grows until the statement is too large.
+
 The compiler also checks that no call but `uncapped` reaches the package's scaling without going through the cap. It wouldn't catch a new call in the package that did that arithmetic itself.
 
 The proofs start from the values that you pass in. They can't tell that a past event is missing from your calendar, or that a reading is in the wrong time zone. Apart from an overlap, they don't say which problem is reported when there are several, and they don't cover the demo.
 
 ## What's checked at run time
-The rules for `Hour`, `WattHours`, `Hours` and `Event` are checked when your program builds or decodes one, unless its compiler can prove them. The proofs rely on those rules.
+The rules for `Hour`, `WattHours`, `Hours`, `Event` and `Price` are checked when your program builds or decodes one, unless its compiler can prove them. The proofs rely on those rules.
 
 ## What's only tested
-- That those four types accept what they should, and refuse the rest. Every run of hours is tried, as is every pair of a morning and a window (tests/inputs.tests).
-- That cutting power during a listed event can't get a baseline refused, and that it makes no difference to list an event twice, or to list the settled event or a later one (tests/same_day.tests).
+- That those five types accept what they should, and refuse the rest. Every run of hours is tried, as is every pair of a morning and a window (tests/inputs.tests).
+- That it makes no difference to list an event twice, or to list the settled event or a later one (tests/same_day.tests).
 - That a calendar whose events have no windows doesn't decode.
-- The wording of each of the six problems.
-- That the ban stops a build (test/ban.sh).
-- That another program can't change any field of a baseline, build one of its own, decode one from JSON, or leave a field out of a `Calendar`, a `PastEvent`, an `Event`, an `Hours`, an `HourlyBaseline` or a `Reading` (test/misuse.sh).
-- That a row's mark shows when it's printed or written as JSON.
-- That the example above builds, and prints what it says (test/readme.sh), and what the demo prints.
+- The wording of each of the six problems and the two refusals, and how a statement and its lines print.
+- That the ban stops a build that asks for an uncapped baseline or statement, and not one that asks for a capped one (test/ban.sh).
+- That another program can't change any field of a baseline, a statement, a line or a `Paid`, build one of its own, decode one from JSON, or leave a field out of a `Calendar`, a `PastEvent`, an `Event`, an `Hours`, an `HourlyBaseline` or a `Reading`, a price out of a `PricedEvent` or a mark out of an `HourlyReduction` (test/misuse.sh).
+- That an hour's mark shows when it's printed or written as JSON.
+- That the examples above build, and print what they say (test/readme.sh), and what the demo prints.
 
-The whole calculation is also compared with a plain model on generated inputs (tests/model.tests).
+The whole calculation is also compared with a plain model on generated inputs (tests/model.tests and tests/season_model.tests).

@@ -30,7 +30,9 @@ refused unknown-module "$ban" \
 # An uncapped statement needs a grant, and a grant doesn't lift the ban.
 refused package-not-granted "$no_ban" "$capped; $uncapped_statement" "$both_seasons"
 refused package-not-granted "$ban" "$capped; $uncapped_statement" "$both_seasons"
-echo '  may use baseline.uncapped' >> without-limits
+grant='may use baseline.uncapped'
+grep -qxF "    $grant" "$package/README.md" || { echo "README.md should give '$grant'"; exit 1; }
+echo "  $grant" >> without-limits
 prints 'Total uncapped: 1000 Wh, 50 c, 0 held
 capped 1200' "$no_ban" "$capped; $uncapped_statement; $print_totals" "$both_seasons"
 refused 'over-limits.*acme/baseline.uncapped' "$ban" "$capped; $uncapped_statement" "$both_seasons"
