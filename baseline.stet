@@ -77,6 +77,7 @@ pub fn capped(meter: Meter, calendar: Calendar, event: Event) -> Baseline fails 
     result.cap is :capped and result.is_drawn_from(meter, calendar, event)
   }
 
+  // A proof that compares two meters has to know that the search for days ended.
   claim if succeeds { calendar.eligible_days(event.date) returns _ }
 
   claim if succeeds {
@@ -110,8 +111,10 @@ pub restricted fn uncapped(meter: Meter, calendar: Calendar, event: Event) -> Ba
     uses nothing {
   weakens "The morning adjustment has no cap, so a customer can raise their baseline without limit by using more that morning."
 
+  // Without a capped baseline, there's no uncapped one.
   claim capped(meter, calendar, event) returns _
     or (fails problem and prevents_baseline(problem, meter, calendar, event))
+
   claim if capped(meter, calendar, event) returns base {
     succeeds == every row in base.hours {
       adjustment.has_uncapped_figure(row.unadjusted, base.mornings)

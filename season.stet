@@ -40,6 +40,7 @@ pub fn settle(meter: Meter, calendar: Calendar, events: [PricedEvent]) -> Statem
   statement.settle(meter, :capped, bases_for(meter, calendar, events))
 }
 
+// Returns each different event in order, with a baseline that allows for the whole season.
 fn bases_for(meter: Meter, calendar: Calendar, events: [PricedEvent]) -> List<Basis> fails Refusal {
   claim succeeds == schedule.in_order(events) succeeds
   claim if succeeds
