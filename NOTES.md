@@ -1,7 +1,7 @@
 # Notes
 
 ## Open questions about the spec
-- **Should a statement be saved as anything but text?** One that could be decoded could be made up. So, like a baseline, a statement and its lines have no JSON. They're saved as they print, with the mark. An hour is plain data, and keeps its mark in any format.
+- **Is an hour missing if it has only some of its four quarter-hour readings?** The ticket makes an hour's use the sum of the readings that start in it, and only calls it missing when it has none. But that sum would count a lost reading as no use, and pay for it as a saving, against rule 7. So an hour with one, two or three of its quarters is missing too. If a meter leaves out the quarters in which nothing was used, pass those as 0 Wh.
 
 ## What must always hold
 1. The ten days are the most recent weekdays before the event that are neither holidays nor earlier event days.
@@ -17,6 +17,8 @@
 11. No hour is paid twice in a statement, and its totals are exactly the sums of its paid lines.
 12. Using less during the window of one of my season's events never lowers my payment for that event or any other, capped or uncapped.
 13. Every figure in my statement is exact, but for each payment, which is rounded half up once. If one doesn't fit, the whole statement is refused.
+14. I get the same baselines and payments from a quarter-hour meter as from an hourly meter that recorded the same use.
+15. The order of my readings never changes an answer.
 
 ## Other rules
 - An event may fall on a weekend or a holiday. Its ten days are still weekdays.
@@ -29,10 +31,12 @@
 - A tie for the highest use goes to the more recent day.
 - A reading can't be negative, even if a site exports power.
 - The average is rounded before it's scaled. An average of 2,000.6 Wh and a ratio of 1.5 give 3,002 Wh uncapped.
-- Every day has 24 hours, even when the clocks change. A baseline that needs the skipped hour is refused. So is one that needs the repeated hour, unless its two readings are equal, and then they count once.
+- Every day has 24 hours, even when the clocks change. A baseline that needs the skipped hour is refused. So is one that needs the repeated hour, unless its two readings are equal, and then they count once. With quarter-hour readings, the two for each quarter have to be equal, and equal totals aren't enough.
+- Two different readings for one quarter put their whole hour in conflict, even if another of its quarters is missing.
 - A ban covers the function `uncapped` and the uncapped statement. A capped baseline still shows its morning totals.
 - A refusal gives one problem, even if there are several.
 - An uncapped baseline that's too large only holds its own line. A saving that's too large refuses the statement, even at a price of zero.
 - Using less can make a statement too large. It's then refused, and never paid at a lower figure.
 - A season's event may share an hour with one that's only in the calendar, and is still paid for it.
 - A window that ends at midnight prints as ending at 24:00.
+- A statement and its lines are saved only as their text, with the mark. Like a baseline, they have no JSON.
