@@ -22,9 +22,12 @@ pub type Calendar = calendars.Calendar
 pub type Hour = meters.Hour
 pub type Hours = meters.Hours
 pub type Meter = meters.Meter
+pub type Minute = meters.Minute
 pub type MorningTotals = adjustment.MorningTotals
 pub type PastEvent = calendars.PastEvent
 pub type Problem = problem.Problem
+pub type QuarterReading = meters.QuarterReading
+pub type QuarterWattHours = meters.QuarterWattHours
 pub type Reading = meters.Reading
 pub type WattHours = meters.WattHours
 

@@ -1,4 +1,4 @@
-// Holds one customer's hourly readings, and refuses to guess at one that's missing or in doubt.
+// Holds one customer's use by the hour, and refuses to guess at an hour that's missing or in doubt.
 import time { Date }
 import ./problem { Problem }
 
@@ -14,6 +14,14 @@ pub type Hour = Int where 0 <= it <= 23
 pub data Hours { start: Hour, end: Int } where start < end <= 24
 
 pub data Reading { date: Date, hour: Hour, watt_hours: WattHours }
+
+// Four of these add up to no more than an hourly reading can be.
+pub type QuarterWattHours = Int where 0 <= it <= max_watt_hours / 4
+
+// The minute at which a quarter of an hour starts.
+pub type Minute = Int where it is 0 | 15 | 30 | 45
+
+pub data QuarterReading { date: Date, hour: Hour, minute: Minute, watt_hours: QuarterWattHours }
 
 type Entry = known(WattHours) | conflicting
 

@@ -44,6 +44,10 @@ incomplete 'baseline.HourlyBaseline { hour: 14, unadjusted: 1000, adjusted: 2000
 incomplete 'Reading { hour: 14, watt_hours: 1000 }'
 incomplete 'Reading { date, watt_hours: 1000 }'
 incomplete 'Reading { date, hour: 14 }'
+incomplete 'baseline.QuarterReading { hour: 14, minute: 15, watt_hours: 250 }'
+incomplete 'baseline.QuarterReading { date, minute: 15, watt_hours: 250 }'
+incomplete 'baseline.QuarterReading { date, hour: 14, watt_hours: 250 }'
+incomplete 'baseline.QuarterReading { date, hour: 14, minute: 15 }'
 
 # The same goes for a statement, each of its lines and what a line earned.
 settled="$capped; var $capped_statement; var entry = bill.lines[0]

@@ -1,6 +1,7 @@
 // The claims hold for any values of the package's input types, so they can't show that those types
 // refuse what they should, and accept the rest. These tests do, as a caller would see it.
-import baseline { Calendar, Event, Hour, Hours, WattHours }
+import baseline { Calendar, Event, Hour, Hours, Minute, QuarterReading, QuarterWattHours }
+import baseline { WattHours }
 import json { Json }
 import season { PricedEvent }
 import sim
@@ -35,6 +36,53 @@ test "an hour is from 0 to 23" {
 test "a reading isn't negative, and five whole days of them fit in an Int" {
   expect WattHours.of(each(0, 76_861_433_640_456_465)) is not none
   expect WattHours.of(each(-1, 76_861_433_640_456_466)) is none
+}
+
+test "a quarter starts at minute 0, 15, 30 or 45" {
+  for minute in -60..=120 {
+    expect (Minute.of(minute) is not none) == [0, 15, 30, 45].has(minute)
+  }
+}
+
+test "a quarter's reading is from nothing to a quarter of the hourly limit" {
+  expect QuarterWattHours.of(each(0, 19_215_358_410_114_116)) is not none
+  expect QuarterWattHours.of(each(-1, 19_215_358_410_114_117)) is none
+}
+
+// Returns an hour, a minute and watt-hours, of which one is out of range.
+fn each_bad_quarter() -> (Int, Int, Int) {
+  each((24, 0, 250), (14, 10, 250), (14, 60, 250), (14, 0, -1), (14, 0, 19_215_358_410_114_117))
+}
+
+fn quarter_fields(hour: Int, minute: Int, watt_hours: Int) -> List<Text> {
+  [`"date":"2026-07-22"`, "\"hour\":{hour}", "\"minute\":{minute}", "\"watt_hours\":{watt_hours}"]
+}
+
+fn quarter_decodes(fields: [Text]) -> Bool { decodes<QuarterReading>("\{{fields.join(",")}}") }
+
+test "a quarter-hour reading doesn't decode with a field left out" {
+  var fields = quarter_fields(14, 45, 250)
+  expect quarter_decodes(fields)
+
+  _ = fields.remove(each(0..4))
+  expect not quarter_decodes(fields)
+}
+
+test "a bad quarter-hour reading doesn't decode" {
+  (hour, minute, watt_hours) = each_bad_quarter()
+  expect not quarter_decodes(quarter_fields(hour, minute, watt_hours))
+}
+
+test "building a bad quarter-hour reading panics" {
+  sim.allow_panics(1)
+  date = Date { year: 2026, month: 7, day: 22 }
+  (hour, minute, watt_hours) = each_bad_quarter()
+  expect tasks.isolated(() => QuarterReading {
+    date,
+    hour,
+    minute,
+    watt_hours,
+  }) fails tasks.StopReport { reason: :panic, .. }
 }
 
 test "a run of hours has at least one hour, and stays within its day" {
