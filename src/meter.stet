@@ -45,6 +45,40 @@ pub fn Meter.of(readings: [Reading]) -> Meter uses nothing {
   meter
 }
 
+// What's been given for one hour, with a place for each of its quarters.
+type Quarters { amounts: [QuarterWattHours?; 4] = [none; 4], has_conflict: Bool = false }
+
+// Adds the readings up into hours. As with `Meter.of`, they may be in any order, and may have gaps
+// and repeats. An hour is missing unless all four of its quarters are given, and is in conflict if
+// two readings for one of them disagree.
+pub fn Meter.of_quarter_hours(readings: [QuarterReading]) -> Meter uses nothing {
+  var hours = Map<(Date, Hour), Quarters>()
+  for reading in readings {
+    hours.get_or_insert((reading.date, reading.hour), Quarters {}).add(reading)
+  }
+
+  var meter = Meter { entries: Map() }
+  for key, quarters in hours {
+    if quarters.entry() is some(entry) { meter.entries[key] = entry }
+  }
+
+  meter
+}
+
+fn Quarters.add(edit self, reading: QuarterReading) {
+  quarter = reading.minute / 15
+  if @amounts[quarter] is some(earlier) and earlier != reading.watt_hours { @has_conflict = true }
+  @amounts[quarter] = reading.watt_hours
+}
+
+fn Quarters.entry(self) -> Entry? {
+  if @has_conflict { return :conflicting }
+
+  // The sum of fewer than four would count a lost reading as no use, and pay for it as a saving.
+  [some(first), some(second), some(third), some(fourth)] = @amounts else return none
+  :known(first + second + third + fourth)
+}
+
 pub fn Meter.reading(self, date: Date, hour: Hour) -> WattHours fails Problem uses nothing {
   claim succeeds == @knows(date, hour)
   claim if succeeds { result == @use_at(date, hour) }

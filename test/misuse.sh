@@ -28,6 +28,13 @@ Saved is Json'
 # With a meter's entries in reach, a caller could clear a conflict.
 refused private-field "$no_ban" "$capped; _ = meter.entries.size"
 
+# A meter is made from one kind of reading or the other.
+kinds="$capped; hourly = Reading { date, hour: 14, watt_hours: 1000 }
+  quarter = baseline.QuarterReading { date, hour: 15, minute: 0, watt_hours: 250 }"
+prints 'capped 1200' "$no_ban" "$kinds; _ = Meter.of([hourly]); _ = Meter.of_quarter_hours([quarter])"
+refused type-mismatch "$no_ban" "$kinds; _ = Meter.of([hourly, quarter])"
+refused type-mismatch "$no_ban" "$kinds; _ = Meter.of_quarter_hours([quarter, hourly])"
+
 # A default for any of these would change what's paid to a caller who forgot it.
 incomplete() { refused missing-field "$no_ban" "$capped; _ = $1"; }
 
