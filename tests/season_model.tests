@@ -1,7 +1,7 @@
 // Compares a statement with a slow, plain model that's written from the ticket. It goes through the
 // season an hour at a time, with no sorting or division. It takes its baselines from the package,
 // since model.tests checks those.
-import baseline { Calendar, Cap, Event, Hours, Meter, PastEvent, Reading }
+import baseline { Calendar, Cap, Event, Hours, Meter, PastEvent, QuarterReading, Reading }
 import random
 import season { PricedEvent }
 import uncapped_season
@@ -127,7 +127,10 @@ fn model(case: Case, cap: Cap) -> Text {
 }
 
 fn settle(case: Case, cap: Cap) -> season.Statement fails season.Refusal {
-  meter = Meter.of(case.readings)
+  settle_on(Meter.of(case.readings), case, cap)
+}
+
+fn settle_on(meter: Meter, case: Case, cap: Cap) -> season.Statement fails season.Refusal {
   match cap {
     :capped => season.settle(meter, case.calendar, case.events)
     :uncapped => uncapped_season.settle(meter, case.calendar, case.events)
@@ -137,6 +140,35 @@ fn settle(case: Case, cap: Cap) -> season.Statement fails season.Refusal {
 test "a statement agrees with the model" (seed: u32, cap: Cap) {
   case = random_case(seed)
   expect ("{settle(case, cap)}" catch refusal { "{refusal}" }) == model(case, cap)
+}
+
+// Splits an hour's use unevenly. Two readings that are alike are split alike.
+fn in_quarters(reading: Reading) -> List<QuarterReading> {
+  Reading { date, hour, watt_hours: total } = reading
+  var rng = random.new(u32(total)), left = Int(total), quarters = List<QuarterReading>()
+  for minute in 0..60 by 15 {
+    watt_hours = if minute == 45 { left } else { rng.below(left + 1) }
+    quarters.push(QuarterReading { date, hour, minute, watt_hours })
+    left -= watt_hours
+  }
+
+  quarters
+}
+
+test "a quarter-hour meter gives the same statement as an hourly one, problems and all" (
+  seed: u32,
+  cap: Cap,
+) {
+  case = random_case(seed)
+  var rng = random.new(~seed), quarters = case.readings.flat_map(reading => in_quarters(reading))
+  rng.shuffle(edit quarters)
+
+  meter = Meter.of_quarter_hours(quarters)
+  if settle(case, cap) fails refusal {
+    expect settle_on(meter, case, cap) fails refusal
+  } else {
+    expect settle_on(meter, case, cap) == settle(case, cap)
+  }
 }
 
 test "using less during the season's events lowers no payment, and holds no more lines" (
