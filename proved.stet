@@ -4,9 +4,12 @@
 must be proved
 
 import time { Date, epoch_day }
-import ./baseline { Baseline, Calendar, Event, Hours, Meter, Problem }
+import ./baseline {
+  Baseline, Calendar, Event, Hour, Hours, Meter, Problem, QuarterReading, Reading,
+}
 import ./season { Line, PricedEvent, Statement }
 import ./src/line
+import ./src/meter { have_conflict, quarter_sum }
 import ./src/ranking { are_highest }
 import ./src/schedule
 import ./uncapped_season
@@ -308,5 +311,61 @@ proof fn same_chosen_days(
 
   if count > 0 {
     same_chosen_days(first, second, days, meter, window, count - 1)
+  }
+}
+
+// Readings that record the same use make meters that are alike, whether by the hour or the quarter.
+pub proof fn same_use_makes_like_meters(hourly: [Reading], quarters: [QuarterReading]) {
+  require record_same_use(hourly, quarters)
+  claim Meter.of(hourly).is_like(Meter.of_quarter_hours(quarters))
+}
+
+// An hourly reading is the sum of its four quarters. The lists may have gaps and conflicts, so long
+// as those are in the same hours.
+spec fn record_same_use(hourly: [Reading], quarters: [QuarterReading]) -> Bool {
+  every date: Date {
+    every hour: Hour {
+      if have_conflict(quarters, date, hour) {
+        any a in hourly {
+          any b in hourly { is_for(a, date, hour) and is_for(b, date, hour) and a != b }
+        }
+      } else if quarter_sum(quarters, date, hour) is some(total) {
+        (any reading in hourly { is_for(reading, date, hour) }) and every reading in hourly {
+          if is_for(reading, date, hour) { reading.watt_hours == total }
+        }
+      } else {
+        every reading in hourly { not is_for(reading, date, hour) }
+      }
+    }
+  }
+}
+
+spec fn is_for(reading: Reading, date: Date, hour: Int) -> Bool {
+  reading.date == date and reading.hour == hour
+}
+
+// Neither the order of the readings nor how often each is given makes any difference to a meter.
+pub proof fn order_of_hours_is_ignored(a: [Reading], b: [Reading]) {
+  require every reading in a { b.has(reading) }, every reading in b { a.has(reading) }
+  claim Meter.of(a).is_like(Meter.of(b))
+}
+
+pub proof fn order_of_quarters_is_ignored(a: [QuarterReading], b: [QuarterReading]) {
+  require every reading in a { b.has(reading) }, every reading in b { a.has(reading) }
+  claim Meter.of_quarter_hours(a).is_like(Meter.of_quarter_hours(b))
+}
+
+// Losing readings can't make it seem that less was used, which would be paid for as a saving.
+pub proof fn lost_quarters_save_nothing(
+  all: [QuarterReading],
+  fewer: [QuarterReading],
+  date: Date,
+  hour: Hour,
+) {
+  require every reading in fewer { all.has(reading) }
+
+  claim if Meter.of_quarter_hours(all).reading(date, hour) returns used
+      and Meter.of_quarter_hours(fewer).reading(date, hour) returns seen {
+    seen == used
   }
 }

@@ -214,6 +214,15 @@ spec fn Quarters.holds(self, readings: [QuarterReading], date: Date, hour: Int) 
   }
 }
 
+// The meters have the same figure, gap or conflict for every hour.
+pub spec fn Meter.is_like(self, other: Meter) -> Bool {
+  every date: Date {
+    every hour: Hour {
+      @entries.get((date, hour)) == other.entries.get((date, hour))
+    }
+  }
+}
+
 pub spec fn Meter.knows(self, date: Date, hour: Int) -> Bool {
   0 <= hour <= 23 and @entries.get((date, hour)) is some(:known(_))
 }
