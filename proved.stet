@@ -12,6 +12,7 @@ import ./src/line
 import ./src/meter { have_conflict, quarter_sum }
 import ./src/ranking { are_highest }
 import ./src/schedule
+import ./src/statement { Basis, are_lines_for, is_too_large }
 import ./uncapped_season
 
 // Using less during the windows of the season's events never lowers the payment for any of them.
@@ -368,4 +369,143 @@ pub proof fn lost_quarters_save_nothing(
       and Meter.of_quarter_hours(fewer).reading(date, hour) returns seen {
     seen == used
   }
+}
+
+// Meters that are alike give the same baselines. If one is refused, so is the other.
+pub proof fn like_meters_give_same_baselines(a: Meter, b: Meter, calendar: Calendar, event: Event) {
+  require a.is_like(b)
+
+  claim baseline.capped(a, calendar, event) succeeds == baseline.capped(b, calendar, event) succeeds
+  claim if baseline.capped(a, calendar, event) returns first
+      and baseline.capped(b, calendar, event) returns second {
+    first == second
+  }
+
+  claim baseline.uncapped(a, calendar, event) succeeds
+    == baseline.uncapped(b, calendar, event) succeeds
+  claim if baseline.uncapped(a, calendar, event) returns first
+      and baseline.uncapped(b, calendar, event) returns second {
+    first == second
+  }
+
+  only_ordinary_use_counts(a, b, calendar, event)
+  baseline_is_kept(a, b, calendar, event)
+  baseline_is_kept(b, a, calendar, event)
+}
+
+// They give the same payments too, and if one's statement is refused, so is the other's.
+pub proof fn like_meters_pay_the_same(
+  a: Meter,
+  b: Meter,
+  calendar: Calendar,
+  events: [PricedEvent],
+) {
+  require a.is_like(b)
+
+  claim season.settle(a, calendar, events) succeeds == season.settle(b, calendar, events) succeeds
+  claim if season.settle(a, calendar, events) returns first
+      and season.settle(b, calendar, events) returns second {
+    pay_the_same(first, second)
+  }
+
+  claim uncapped_season.settle(a, calendar, events) succeeds
+    == uncapped_season.settle(b, calendar, events) succeeds
+  claim if uncapped_season.settle(a, calendar, events) returns first
+      and uncapped_season.settle(b, calendar, events) returns second {
+    pay_the_same(first, second)
+  }
+
+  if schedule.in_order(events) returns ordered
+      and schedule.listed_in(calendar, ordered) returns listed {
+    if season.bases_for(a, calendar, events) returns first
+        and season.bases_for(b, calendar, events) returns second {
+      prove every i in 0..first.size { are_alike(first[i], second[i]) } by {
+        like_meters_give_same_baselines(a, b, listed, ordered[i].event)
+      }
+
+      like_bases_pay_the_same(a, b, first, second)
+    }
+
+    if uncapped_season.bases_for(a, calendar, events) returns first
+        and uncapped_season.bases_for(b, calendar, events) returns second {
+      prove every i in 0..first.size { are_alike(first[i], second[i]) } by {
+        like_meters_give_same_baselines(a, b, listed, ordered[i].event)
+      }
+
+      like_bases_pay_the_same(a, b, first, second)
+    }
+  }
+}
+
+// The same lines are paid, for the same savings and the same amounts.
+spec fn pay_the_same(first: Statement, second: Statement) -> Bool {
+  first.total_saving == second.total_saving
+    and first.total_payment == second.total_payment
+    and first.lines.size == second.lines.size
+    and every i, one in first.lines {
+      other = second.lines[i]
+      one.event == other.event
+        and (one.outcome is :paid(_)) == (other.outcome is :paid(_))
+        and one.paid_saving() == other.paid_saving()
+        and one.paid_cents() == other.paid_cents()
+    }
+}
+
+// They only differ in the problem that they give, if both baselines were refused.
+spec fn are_alike(first: Basis, second: Basis) -> Bool {
+  first.priced == second.priced
+    and (first.baseline == second.baseline
+      or (first.baseline is :refused(_) and second.baseline is :refused(_)))
+}
+
+proof fn like_bases_pay_the_same(a: Meter, b: Meter, first: [Basis], second: [Basis]) {
+  require a.is_like(b), first.size == second.size
+  require every i in 0..first.size { are_alike(first[i], second[i]) }
+
+  claim is_too_large(a, first) == is_too_large(b, second)
+  claim every one: Statement {
+    every other: Statement {
+      if are_lines_for(one.lines, a, first) and are_lines_for(other.lines, b, second) {
+        pay_the_same(one, other)
+      }
+    }
+  } by {
+    if are_lines_for(one.lines, a, first) and are_lines_for(other.lines, b, second) {
+      lines_add_up(one, a, first)
+      lines_add_up(other, b, second)
+    }
+  }
+
+  prove every i in 0..first.size { first[i].saving(a) == second[i].saving(b) } by {
+    if first[i].baseline is :found(found) { same_saving(a, b, found) }
+  }
+
+  prove first.map(basis => basis.saving(a)) == second.map(basis => basis.saving(b))
+  prove first.map(basis => basis.payment(a)) == second.map(basis => basis.payment(b))
+}
+
+proof fn lines_add_up(bill: Statement, meter: Meter, bases: [Basis]) {
+  require are_lines_for(bill.lines, meter, bases)
+
+  claim every i, entry in bill.lines {
+    entry.paid_saving() == bases[i].saving(meter) and entry.paid_cents() == bases[i].payment(meter)
+  }
+
+  claim bill.total_saving == bases.sum(basis => basis.saving(meter))
+  claim bill.total_payment == bases.sum(basis => basis.payment(meter))
+
+  prove bill.lines.map(entry => entry.paid_saving()) == bases.map(basis => basis.saving(meter))
+  prove bill.lines.map(entry => entry.paid_cents()) == bases.map(basis => basis.payment(meter))
+}
+
+proof fn same_saving(a: Meter, b: Meter, found: Baseline) {
+  require a.is_like(b)
+  claim line.exact_saving(a, found) == line.exact_saving(b, found)
+
+  spec date = found.event.date
+  sum_same(
+    found.hours,
+    row => row.adjusted - a.use_at(date, row.hour),
+    row => row.adjusted - b.use_at(date, row.hour),
+  )
 }

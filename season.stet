@@ -41,7 +41,9 @@ pub fn settle(meter: Meter, calendar: Calendar, events: [PricedEvent]) -> Statem
 }
 
 // Returns each different event in order, with a baseline that allows for the whole season.
-fn bases_for(meter: Meter, calendar: Calendar, events: [PricedEvent]) -> List<Basis> fails Refusal {
+// proved.stet names this, to compare the statements for two meters.
+internal fn bases_for(meter: Meter, calendar: Calendar, events: [PricedEvent]) -> List<Basis>
+    fails Refusal {
   claim succeeds == schedule.in_order(events) succeeds
   claim if succeeds
       and schedule.in_order(events) returns ordered

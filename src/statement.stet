@@ -127,13 +127,13 @@ pub spec fn is_too_large(meter: Meter, bases: [Basis]) -> Bool {
     or bases.sum(basis => basis.payment(meter)) > Int.max_value()
 }
 
-spec fn Basis.saving(self, meter: Meter) -> Int {
+pub spec fn Basis.saving(self, meter: Meter) -> Int {
   claim result >= 0
 
   if @baseline is :found(found) { line.exact_saving(meter, found) } else { 0 }
 }
 
-spec fn Basis.payment(self, meter: Meter) -> Int {
+pub spec fn Basis.payment(self, meter: Meter) -> Int {
   claim result >= 0
 
   line.exact_payment(@saving(meter), @priced.price)

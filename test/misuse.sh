@@ -83,5 +83,8 @@ data Saved { kept: season.$type }
 Saved is Json"
 done
 
+# Only the package's own proofs may name this step.
+misuse 'bases_for.*internal' '_ = season.bases_for(meter, calendar, [])'
+
 misuse missing-field '_ = PricedEvent { event }'
 misuse missing-field '_ = season.HourlyReduction { hour: 14, adjusted: 2, actual: 1, reduction: 1 }'
