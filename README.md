@@ -41,7 +41,8 @@ demo/main.stet is a fuller program, which takes its readings from CSV.
 
 | Call | What it does |
 |-|-|
-| `Meter.of(readings)` | Holds one customer's readings, given in any order. One meter serves any number of events. |
+| `Meter.of(readings)` | Holds one customer's hourly readings, given in any order. One meter serves any number of events. |
+| `Meter.of_quarter_hours(readings)` | Does the same with quarter-hour readings. See below. |
 | `capped(meter, calendar, event)` | Returns the `Baseline` for each hour of the event window. |
 | `uncapped(meter, calendar, event)` | Does the same with no cap on the adjustment. See below. |
 | `calendar.eligible_days(date)` | Returns the ten days, so that you know which readings to fetch. |
@@ -49,7 +50,7 @@ demo/main.stet is a fuller program, which takes its readings from CSV.
 
 A `Baseline` also has the ten days, the five that were chosen and the morning totals, so that a customer can check the figures. Its rows are plain data, so your program can change a copy of one, including its mark.
 
-Dates and hours are the customer's local ones. Hour 14 runs from 14:00 to 15:00, and `Hours` doesn't include its `end`. The morning and the window each have at least one hour. The morning has to end by the time the window starts, and the window by midnight. A reading is a whole number of watt-hours, from 0 to about 7.6 × 10^16, which is the most for which five days' total fits in an Int. Building a value that breaks one of these rules panics, so test outside data first, as with `WattHours.of(n)`, or decode it into these types as the demo does.
+Dates and hours are the customer's local ones. Hour 14 runs from 14:00 to 15:00, and `Hours` doesn't include its `end`. The morning and the window each have at least one hour. The morning has to end by the time the window starts, and the window by midnight. An hourly reading is a whole number of watt-hours, from 0 to about 7.6 × 10^16, which is the most for which five days' total fits in an Int. Building a value that breaks one of these rules panics, so test outside data first, as with `WattHours.of(n)`, or decode it into these types as the demo does.
 
 The calendar lists each event with its date and its window, in any order, and may have several for one date. An earlier day with any event on it is skipped whole. If an hour of the morning is in the window of an event that's listed for the same date, the baseline is refused, and you have to choose another morning. One that ends as that window starts, or starts as it ends, is accepted. You can keep one calendar for the whole season, since it makes no difference if you list the event that's being settled, one that starts later, or the same one twice.
 
@@ -60,13 +61,44 @@ A baseline needs the window's readings on all ten days, and the morning's on the
 | Problem | Why |
 |-|-|
 | `morning_overlaps_event(date, hour)` | The morning overlaps a listed event, and this is the earliest hour that does. It comes ahead of any other problem, whatever the readings. |
-| `missing_reading(date, hour)` | A reading that's needed wasn't given. |
+| `missing_reading(date, hour)` | A reading that's needed wasn't given. With quarter-hour readings, one or more of the hour's four wasn't. |
 | `conflicting_readings(date, hour)` | It was given more than once, with different values. |
 | `too_few_eligible_days` | The ten days would reach back past the year 0. |
 | `no_morning_ratio` | Uncapped only: the event morning used power, and the five chosen mornings used none. |
 | `too_large` | Uncapped only: a figure doesn't fit in an Int. |
 
 NOTES.md says how ties, idle mornings and rounding at the cap are settled.
+
+## Passing quarter-hour readings
+If a meter reports every fifteen minutes, pass its readings as they come to `Meter.of_quarter_hours`. It adds them up into hours, and the meter serves wherever an hourly one does.
+
+```stet
+import acme/baseline { Meter, QuarterReading }
+import time { Date }
+
+fn main() {
+  date = Date.of(2026, 7, 22) else panic("July has that day")
+  meter = Meter.of_quarter_hours([
+    QuarterReading { date, hour: 14, minute: 0, watt_hours: 100 },
+    QuarterReading { date, hour: 14, minute: 15, watt_hours: 200 },
+    QuarterReading { date, hour: 14, minute: 30, watt_hours: 0 },
+    QuarterReading { date, hour: 14, minute: 45, watt_hours: 101 },
+    QuarterReading { date, hour: 15, minute: 0, watt_hours: 250 },
+  ])
+
+  // This prints "401 Wh".
+  // This prints "there's no reading for 2026-07-22 at 15:00".
+  for hour in 14..16 {
+    Console.print("{meter.reading(date, hour)} Wh" catch problem { "{problem}" })
+  }
+}
+```
+
+- A reading has the hour and the minute at which it starts. The minute is 0, 15, 30 or 45, and the watt-hours are from 0 to 19,215,358,410,114,116. Building one with any other value panics, so test outside data first, with `Minute.of(n)` and `QuarterWattHours.of(n)`, or decode it into these types.
+- **An hour needs all four of its quarters.** With fewer it's missing, as hour 15 is above, since a lost reading would otherwise be paid for as a saving. Pass a quarter in which nothing was used as 0 Wh.
+- The readings may be in any order, and one that's given twice, alike in every way, counts once. Two different readings for one quarter put its hour in conflict.
+- Mornings, windows, figures and problems are still by the whole hour, so a problem names the hour and not the quarter.
+- A meter is made from one kind of reading, and never from both.
 
 ## Settling a season
 `season.settle` takes one customer's meter, the calendar and the season's events, each with its price in whole cents per kilowatt-hour. It returns a capped `Statement`.
@@ -169,21 +201,29 @@ Of a statement, capped or uncapped:
 - It's refused with `events_overlap` exactly when two different events share an hour, and that names the earliest. Otherwise it's refused only if a total, worked out with no limit, doesn't fit in an Int.
 - Using less during the season's events never lowers a line's payment or gets it held, so long as no reading goes missing or into conflict (proved.stet). This compares two statements, so it doesn't cover a saving that grows until the statement is too large.
 
+Of the readings:
+- A quarter-hour meter has an hour in conflict exactly when two readings for one of its quarters differ. Otherwise the hour's use is the sum of its four quarters, each counted once, and it's missing if any of them is.
+- Losing quarter-hour readings never turns an hour's figure into a different one (proved.stet).
+- A quarter-hour meter has the same figure, gap or conflict for every hour as an hourly one that recorded the same use. So do two meters that are made from the same readings in different orders, or with different repeats (proved.stet).
+- Two such meters give the same baselines, savings, payments and totals, capped or uncapped. If a baseline or a statement is refused for one, or a line is held, so it is for the other (proved.stet). That they name the same problem is only tested.
+
 The compiler also checks that no call but `uncapped` reaches the package's scaling without going through the cap. It wouldn't catch a new call in the package that did that arithmetic itself.
 
 The proofs start from the values that you pass in. They can't tell that a past event is missing from your calendar, or that a reading is in the wrong time zone. Apart from an overlap, they don't say which problem is reported when there are several, and they don't cover the demo.
 
 ## What's checked at run time
-The rules for `Hour`, `WattHours`, `Hours`, `Event` and `Price` are checked when your program builds or decodes one, unless its compiler can prove them. The proofs rely on those rules.
+The rules for `Hour`, `Minute`, `WattHours`, `QuarterWattHours`, `Hours`, `Event` and `Price` are checked when your program builds or decodes one, unless its compiler can prove them. The proofs rely on those rules.
 
 ## What's only tested
-- That those five types accept what they should, and refuse the rest. Every run of hours is tried, as is every pair of a morning and a window (tests/inputs.tests).
+- That those seven types accept what they should, and refuse the rest. Every run of hours is tried, as is every pair of a morning and a window (tests/inputs.tests).
 - That it makes no difference to list an event twice, or to list the settled event or a later one (tests/same_day.tests).
 - That a calendar whose events have no windows doesn't decode.
 - The wording of each of the six problems and the two refusals, and how a statement and its lines print.
 - That the ban stops a build that asks for an uncapped baseline or statement, and not one that asks for a capped one (test/ban.sh).
-- That another program can't change any field of a baseline, a statement, a line or a `Paid`, build one of its own, decode one from JSON, or leave a field out of a `Calendar`, a `PastEvent`, an `Event`, an `Hours`, an `HourlyBaseline` or a `Reading`, a price out of a `PricedEvent` or a mark out of an `HourlyReduction` (test/misuse.sh).
+- That another program can't change any field of a baseline, a statement, a line or a `Paid`, build one of its own, decode one from JSON, or leave a field out of a `Calendar`, a `PastEvent`, an `Event`, an `Hours`, an `HourlyBaseline`, a `Reading` or a `QuarterReading`, a price out of a `PricedEvent` or a mark out of an `HourlyReduction` (test/misuse.sh).
+- That one meter can't be made from both kinds of reading (test/misuse.sh).
+- That a quarter-hour meter's statement names the same problems as an hourly one's, with its readings in any order (tests/season_model.tests).
 - That an hour's mark shows when it's printed or written as JSON.
 - That the examples above build, and print what they say (test/readme.sh), and what the demo prints.
 
-The whole calculation is also compared with a plain model on generated inputs (tests/model.tests and tests/season_model.tests).
+The whole calculation is also compared with a plain model on generated inputs (tests/model.tests, tests/season_model.tests and tests/quarter_model.tests).
