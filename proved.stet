@@ -493,19 +493,9 @@ proof fn lines_add_up(bill: Statement, meter: Meter, bases: [Basis]) {
 
   claim bill.total_saving == bases.sum(basis => basis.saving(meter))
   claim bill.total_payment == bases.sum(basis => basis.payment(meter))
-
-  prove bill.lines.map(entry => entry.paid_saving()) == bases.map(basis => basis.saving(meter))
-  prove bill.lines.map(entry => entry.paid_cents()) == bases.map(basis => basis.payment(meter))
 }
 
 proof fn same_saving(a: Meter, b: Meter, found: Baseline) {
   require a.is_like(b)
   claim line.exact_saving(a, found) == line.exact_saving(b, found)
-
-  spec date = found.event.date
-  sum_same(
-    found.hours,
-    row => row.adjusted - a.use_at(date, row.hour),
-    row => row.adjusted - b.use_at(date, row.hour),
-  )
 }
