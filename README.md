@@ -222,7 +222,7 @@ The rules for `Hour`, `Minute`, `WattHours`, `QuarterWattHours`, `Hours`, `Event
 - That the ban stops a build that asks for an uncapped baseline or statement, and not one that asks for a capped one (test/ban.sh).
 - That another program can't change any field of a baseline, a statement, a line or a `Paid`, build one of its own, decode one from JSON, or leave a field out of a `Calendar`, a `PastEvent`, an `Event`, an `Hours`, an `HourlyBaseline`, a `Reading` or a `QuarterReading`, a price out of a `PricedEvent` or a mark out of an `HourlyReduction` (test/misuse.sh).
 - That one meter can't be made from both kinds of reading (test/misuse.sh).
-- That a quarter-hour meter's statement names the same problems as an hourly one's, with its readings in any order (tests/season_model.tests).
+- That a quarter-hour meter's statement names the same problems as an hourly one's, and that the order of the readings doesn't change which are named (tests/season_model.tests).
 - That an hour's mark shows when it's printed or written as JSON.
 - That the examples above build, and print what they say (test/readme.sh), and what the demo prints.
 

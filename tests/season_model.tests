@@ -171,6 +171,18 @@ test "a quarter-hour meter gives the same statement as an hourly one, problems a
   }
 }
 
+test "the order of hourly readings doesn't change a statement, or the problems that it names" (
+  seed: u32,
+  cap: Cap,
+) {
+  case = random_case(seed)
+  usual = settle(case, cap) catch :events_overlap(_, _) { return }
+
+  var rng = random.new(~seed), readings = copy case.readings
+  rng.shuffle(edit readings)
+  expect settle(Case { ..case, readings }, cap) == usual
+}
+
 test "using less during the season's events lowers no payment, and holds no more lines" (
   seed: u32,
   cap: Cap,
