@@ -32,11 +32,10 @@
 - A reading can't be negative, even if a site exports power.
 - The average is rounded before it's scaled. An average of 2,000.6 Wh and a ratio of 1.5 give 3,002 Wh uncapped.
 - Every day has 24 hours, even when the clocks change. A baseline that needs the skipped hour is refused. So is one that needs the repeated hour, unless its two readings are equal, and then they count once. With quarter-hour readings, the two for each quarter have to be equal, and equal totals aren't enough.
-- Two different readings for one quarter put their whole hour in conflict, even if another of its quarters is missing.
+- An hour that has one quarter in conflict and another missing is reported as in conflict.
 - A ban covers the function `uncapped` and the uncapped statement. A capped baseline still shows its morning totals.
 - A refusal gives one problem, even if there are several.
 - An uncapped baseline that's too large only holds its own line. A saving that's too large refuses the statement, even at a price of zero.
 - Using less can make a statement too large. It's then refused, and never paid at a lower figure.
 - A season's event may share an hour with one that's only in the calendar, and is still paid for it.
 - A window that ends at midnight prints as ending at 24:00.
-- A statement and its lines are saved only as their text, with the mark. Like a baseline, they have no JSON.
