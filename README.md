@@ -178,38 +178,43 @@ The same line bans the uncapped statement, and a capped one still builds. To get
 `nobody may use other opt-outs` bans both too. The ban doesn't stop a program from doing its own arithmetic on the readings or the morning totals.
 
 ## What's proved
-These hold for every input, given that Stet's standard library does what it claims. Some of its claims are assumed, and not proved.
-- The ten days are the most recent weekdays before the event that are neither holidays nor past events.
+These hold for every input, given that Stet's standard library does what it claims. Some of its claims are assumed, and not proved. The rules that compare two meters are in proved.stet.
+
+Of a baseline:
+- The ten days are the most recent weekdays before the event that are neither holidays nor event days in your calendar.
 - The five chosen days are those of the ten with the highest use over the window, and a tie goes to the more recent.
-- Each hour's unadjusted baseline is those five days' average, rounded half up, and lies between their smallest and largest reading for that hour.
-- A capped figure is between 80% and 120% of the unadjusted one. It's the unadjusted one times the capped morning ratio, rounded half up, and moved back by one watt-hour if that rounding crossed the cap.
-- An uncapped figure is the unadjusted one times the whole ratio, rounded half up. Every result of `uncapped` is marked as uncapped, and no baseline with a figure outside the cap lacks that mark. Each row of a baseline has the same mark as the baseline.
-- A baseline has a figure for each hour of the window, and neither its window nor its morning is empty.
-- Cutting power during the window of an event in the calendar can't lower the baseline for any event, on that day or another, capped or uncapped. Two meters that both give a baseline give the same one, if they only differ during listed events, once the settled event's window has started, or on earlier weekends, holidays and event days (proved.stet).
-- Nor can it get a baseline refused, so long as no reading goes missing or into conflict.
-- `capped` and `uncapped` fail with `morning_overlaps_event` exactly when an hour of the morning is in the window of an event listed for that date, whatever else is wrong. It gives that date and the earliest such hour.
+- There's a figure for each hour of the window, and neither the window nor the morning is empty.
+- Each hour's unadjusted figure is the five days' average, rounded half up, and lies between their smallest and largest reading for that hour.
+- An uncapped figure is the unadjusted one times the morning ratio, rounded half up. That ratio is the event morning's use over the average of the five chosen mornings.
+- A capped figure is between 80% and 120% of the unadjusted one. It's worked out in the same way, with the ratio held to that range, and is moved back by one watt-hour if rounding crossed the cap.
+- Every result of `uncapped` is marked as uncapped, as is any baseline with a figure outside the cap. Each row has the same mark as its baseline.
 - No baseline rests on a reading that's missing or in conflict.
-- `capped` succeeds if there are ten eligible days with readings for their mornings and windows, and the event morning has its readings and overlaps no listed event. `uncapped` then fails only if there's no ratio or a figure doesn't fit.
-- When `capped` or `uncapped` fails, the problem is a true one, as in the table above. Any reading that it names is one that the baseline needs, so a gap or a conflict in any other hour is accepted.
-- The package's calls always end, and never panic.
+- Cutting power during an event in the calendar can't change the baseline for any event, on that day or another, capped or uncapped. Nor can it get one refused, so long as no reading goes missing or into conflict.
+- The same goes for what's used once the settled event's window has started, and on earlier weekends, holidays and event days.
+
+Of a baseline that's refused:
+- The problem is a true one, as in the table of problems above. Any reading that it names is one that the baseline needs, so a gap or a conflict in any other hour is accepted.
+- It's `morning_overlaps_event` exactly when an hour of the morning is in the window of an event listed for that date, whatever else is wrong. It names the earliest such hour.
+- With no such overlap, `capped` is never refused if there are ten eligible days, and the meter has their mornings, their windows and the event morning. `uncapped` is then refused only if there's no ratio or a figure doesn't fit.
 
 Of a statement, capped or uncapped:
 - It has one line for each different event, in order, with that event's price. Each line's baseline, or its baseline's problem, is what `capped` or `uncapped` gives once the season's events are added to the calendar.
-- A line with a baseline is paid exactly when its window's readings are all known, and is otherwise held over the earliest bad hour. Its reductions, saving and payment are exactly as described above.
-- No hour is paid twice, the totals are the sums of the paid lines, and the number held is right.
+- A line with a baseline is paid exactly when the meter has every hour of its window, and is otherwise held over the earliest hour that's missing or in conflict. Its reductions, saving and payment are exactly as described above.
+- No hour is paid twice in one statement. Two separate statements can each pay for the same hour.
+- The totals are the sums of the paid lines, and the number held is right.
 - The statement has the mark of the call that made it, and so do its lines, their baselines and their hours.
-- It's refused with `events_overlap` exactly when two different events share an hour, and that names the earliest. Otherwise it's refused only if a total, worked out with no limit, doesn't fit in an Int.
-- Using less during the season's events never lowers a line's payment or gets it held, so long as no reading goes missing or into conflict (proved.stet). This compares two statements, so it doesn't cover a saving that grows until the statement is too large.
+- It's refused with `events_overlap` exactly when two different events of the season share an hour, and that names the earliest. Otherwise it's refused only if a total doesn't fit in an Int.
+- Using less during the season's events never lowers a line's payment or gets it held, so long as no reading goes missing or into conflict. But a saving can grow until the whole statement is refused as too large.
 
 Of the readings:
-- A quarter-hour meter has an hour in conflict exactly when two readings for one of its quarters differ. Otherwise the hour's use is the sum of its four quarters, each counted once, and it's missing if any of them is.
-- Losing quarter-hour readings never turns an hour's figure into a different one (proved.stet).
-- A quarter-hour meter has the same figure, gap or conflict for every hour as an hourly one that recorded the same use. So do two meters that are made from the same readings in different orders, or with different repeats (proved.stet).
-- Two such meters give the same baselines, savings, payments and totals, capped or uncapped. If a baseline or a statement is refused for one, or a line is held, so it is for the other (proved.stet). That they name the same problem is only tested.
+- A quarter-hour meter has an hour in conflict exactly when two readings for one of its quarters differ. Otherwise the hour is missing if any of its quarters is, and with all four its use is their sum, each counted once.
+- Losing quarter-hour readings never turns an hour's figure into a different one.
+- The order of the readings, and how often each is given, never changes an hour's figure, a baseline, a saving, a payment or a total. Nor does it change whether something is held or refused.
+- A quarter-hour meter gives the same answers of all those kinds as an hourly one whose readings are the sums of its quarters, **if the two have their gaps and conflicts in the same hours.** They may not. An hour that lost one quarter is missing, and one that's repeated as the clocks go back is in conflict if its quarters differ, even with equal totals. A line that needs such an hour is held, where an hourly meter's could be paid.
 
-The compiler also checks that no call but `uncapped` reaches the package's scaling without going through the cap. It wouldn't catch a new call in the package that did that arithmetic itself.
+The package's calls always end, and never panic. The compiler also checks that the package only scales a figure without the cap by way of `uncapped`, though it wouldn't catch new code that did that arithmetic itself.
 
-The proofs start from the values that you pass in. They can't tell that a past event is missing from your calendar, or that a reading is in the wrong time zone. Apart from an overlap, they don't say which problem is reported when there are several, and they don't cover the demo.
+The proofs start from the values that you pass in. They can't tell that a past event is missing from your calendar, or that a reading is in the wrong time zone, and they don't cover the demo. When a baseline has several bad readings, they don't say which one is named. So it's only tested that the same one is named for either kind of meter, and for any order of the readings.
 
 ## What's checked at run time
 The rules for `Hour`, `Minute`, `WattHours`, `QuarterWattHours`, `Hours`, `Event` and `Price` are checked when your program builds or decodes one, unless its compiler can prove them. The proofs rely on those rules.
