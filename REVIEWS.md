@@ -24,3 +24,37 @@ These are all as README.md or NOTES.md says, but could hurt someone. Unless one 
 
 ### Also noticed
 A comment at the top of proved.stet says that users can't import it, but `import acme/baseline/proved` builds. It has only proofs, and the ban refuses that import, so I saw no harm.
+
+## 2027-01-07, second review, at acbdedd
+**Two bugs, both in how far the ban reaches.** I found no wrong figure.
+
+### Bugs
+Both use the same site. It uses 1,000 Wh an hour through July 2026, but on 22 July it uses 1,500 Wh in each hour of the morning, 10:00 to 13:00, and 700 Wh in each hour of the window, 14:00 to 16:00. The price is 50, and the capped payment is 50 c.
+
+1. **A team's second program gets an uncapped payment, despite the ban.**
+   - Input: add the package as acme/baseline, with README.md's grant. Add README.md's ban to the `limits` block, which `stet new` writes as `limits src/main.stet`. Then call `uncapped_season.settle` from src/report/main.stet, in the same project.
+   - Right answer: it doesn't build. README.md says that once the line is added, "a program that calls it won't build". Rule 5 in NOTES.md says that a team that bans the uncapped baseline can't get one from this package.
+   - What happened: `stet release` passed, and out/report printed "Total uncapped: 1600 Wh, 80 c, 0 held". A call of `baseline.uncapped` there builds too, and needs no grant. So does a Python library that's built from that project.
+   - For comparison: `nobody may use other opt-outs` in that block lets the second program through as well. In a `limits` block that names no file, README.md's ban stops both the program and the library.
+2. **A banned program gets an uncapped payment through a package that brings its own copy of this one.**
+   - Input: a package, vendor/billing, adds this one as vendor/baseline, since README.md says that the scope is free to choose. Its one function returns the text of `uncapped_season.settle`. The team's program adds acme/baseline and vendor/billing, has README.md's ban, pastes in the grants that `stet add` asks for, and calls that function.
+   - Right answer: it doesn't build, by rule 5, and since README.md says that "the grant doesn't lift a ban". The two copies have the same hash.
+   - What happened: `stet release` passed, and the program printed "Total uncapped: 1600 Wh, 80 c, 0 held". The grants do name `uncapped`, but nothing says that the ban misses them.
+   - For comparison: it still builds if the `limits` block names no file. It's refused if vendor/billing calls its copy acme/baseline, or under `nobody may use other opt-outs`.
+
+### What else I tried
+All of it was from separate projects that add the package, and none of it found a fault.
+- The ban under the wrong scope, which is reported and not ignored, and under `stet run`, `stet check`, `stet prove` and a development build.
+- Changing a baseline, a statement or a line in place, by `edit` loops, patterns, `replace`, `take` and list methods. Breaking an `Event` or a `Reading` after it's built, by assigning, swapping or updating its fields. Each was refused, or stopped at that line.
+- Saving a calendar, events, quarter-hour readings and hourly rows as JSON and as bytes, at their largest values. Of all one-byte changes to those bytes, 6,739 still decoded, and none broke a type's rule or caused a panic.
+- 1,500 generated seasons, with the years 0 and 9999 and figures that are too large, in an optimized and a development build. Their statements were the same. I didn't run a JavaScript build.
+- A utility's load: 2,000 customers, each with a year of quarter-hours and 33 events, took 1.7 s. A million repeats in the calendar or the season took under 1 s, and a holiday on every day since the year 0 took 1.4 s.
+- `stet release` of the package, and of programs that use it.
+
+### For the owner to decide
+These follow the rules as they're written, but could hurt someone. The site and the event are those of the first review's list, whose numbers these carry on.
+
+8. **Quarter-hour data that's read as hourly can be paid a quarter of what's due.** Decode a CSV with the columns date, hour, minute and watt_hours as the demo does, or the same JSON as `Reading`s. The minute is skipped, and an hour's four equal readings count once. A site that reads 250 Wh a quarter, and nothing in the window, is paid 25 c in place of 100 c, with no warning. It takes a flat load, as with estimated readings, since unequal quarters are in conflict.
+9. **One watt-hour on an idle morning earns the whole 20%.** The site uses nothing before 13:00 on any day, and doesn't cut its use for the event. It's paid nothing. With 1 Wh at 10:00 on the event day, the capped statement pays it 20 c for 400 Wh.
+10. **A window that's split in two can pay a site that cut nothing,** since each half picks its own five days. The site uses 2,000 Wh in hour 14 and none in hour 15 on even dates, and the reverse on odd ones. On 22 July it uses 1,000 Wh in each. One event from 14:00 to 16:00 pays nothing, but 14:00 to 15:00 and 15:00 to 16:00 pay 50 c each. A team has to split a window like this if its price changes partway.
+11. **A site that shuts down early is paid nothing uncapped.** It uses nothing from 10:00 to 16:00 on the event day. The capped statement pays 80 c, and the uncapped one 0 c. README.md only warns that an uncapped baseline can be raised.
