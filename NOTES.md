@@ -1,8 +1,5 @@
 # Notes
 
-## Open questions about the spec
-- **Is an hour missing if it has only some of its four quarter-hour readings?** The ticket makes an hour's use the sum of the readings that start in it, and only calls it missing when it has none. But that sum would count a lost reading as no use, and pay for it as a saving, against rule 7. So an hour with one, two or three of its quarters is missing too. If a meter leaves out the quarters in which nothing was used, pass those as 0 Wh.
-
 ## What must always hold
 1. The ten days are the most recent weekdays before the event that are neither holidays nor earlier event days.
 2. The five days that are averaged are those of the ten on which I used the most over the event window.
@@ -17,7 +14,7 @@
 11. No hour is paid twice in a statement, and its totals are exactly the sums of its paid lines.
 12. Using less during the window of one of my season's events never lowers my payment for that event or any other, capped or uncapped.
 13. Every figure in my statement is exact, but for each payment, which is rounded half up once. If one doesn't fit, the whole statement is refused.
-14. I get the same baselines and payments from a quarter-hour meter as from an hourly meter that recorded the same use.
+14. I get the same baselines and payments from a quarter-hour meter as from an hourly meter that recorded the same use, if their gaps and conflicts are in the same hours.
 15. The order of my readings never changes an answer.
 
 ## Other rules
@@ -32,6 +29,7 @@
 - A reading can't be negative, even if a site exports power.
 - The average is rounded before it's scaled. An average of 2,000.6 Wh and a ratio of 1.5 give 3,002 Wh uncapped.
 - Every day has 24 hours, even when the clocks change. A baseline that needs the skipped hour is refused. So is one that needs the repeated hour, unless its two readings are equal, and then they count once. With quarter-hour readings, the two for each quarter have to be equal, and equal totals aren't enough.
+- An hour that has only one, two or three of its quarters is missing.
 - An hour that has one quarter in conflict and another missing is reported as in conflict.
 - A ban covers the function `uncapped` and the uncapped statement. A capped baseline still shows its morning totals.
 - A refusal gives one problem, even if there are several.
