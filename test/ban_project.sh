@@ -22,3 +22,38 @@ banned src/report/main.stet
 
 library hosts/bill.stet uncapped_statement
 banned hosts/bill.stet --lib python
+
+# Wherever code is added after the ban, it can get a capped figure and never an uncapped one.
+for file in src/main.stet src/billing/monthly/main.stet tools/seed/main.stet test/run.stet try.stet; do
+  new_project tool empty
+  ban
+  program $file capped_baseline
+  prints 1200 $file
+  for figure in uncapped_statement uncapped_baseline; do
+    program $file $figure
+    banned $file
+  done
+done
+
+for file in bill.stet src/bill.stet hosts/web/bill.stet; do
+  new_project tool empty
+  ban
+  library $file capped_statement
+  quietly stet build $file --lib c -o "$work/built"
+  for figure in uncapped_statement uncapped_baseline; do
+    library $file $figure
+    for language in c python rust js; do banned $file --lib $language; done
+  done
+done
+
+# The same goes whatever the project began as.
+for kind in tool server daemon 'package --name bills'; do
+  new_project $kind
+  ban
+  program tools/report/main.stet capped_statement
+  prints "$capped_total" tools/report/main.stet
+  program tools/report/main.stet uncapped_statement
+  banned tools/report/main.stet
+  library hosts/bill.stet uncapped_baseline
+  banned hosts/bill.stet --lib c
+done
