@@ -5,7 +5,7 @@
 2. The five days that are averaged are those of the ten on which I used the most over the event window.
 3. Each hour's unadjusted baseline lies between the smallest and the largest reading of those five days for that hour.
 4. My capped baseline is never under 80% or over 120% of my unadjusted one.
-5. An uncapped figure or payment is always marked as uncapped, and a team that bans the uncapped baseline can't get one from this package.
+5. An uncapped figure or payment is always marked as uncapped. If I ban it as README.md says, nothing in my project builds that gets one from this package, whatever I've granted.
 6. Every figure is a whole number of watt-hours, rounded half up, unless that would break the cap.
 7. I'm never settled on a reading that's missing or in doubt.
 8. Cutting power during the window of an event in my calendar never lowers my baseline for any event, on that day or another, capped or uncapped. Nor does cutting it during the window of the event that's being settled, listed or not.
@@ -16,6 +16,7 @@
 13. Every figure in my statement is exact, but for each payment, which is rounded half up once. If one doesn't fit, the whole statement is refused.
 14. I get the same baselines and payments from a quarter-hour meter as from an hourly meter that recorded the same use, if their gaps and conflicts are in the same hours.
 15. The order of my readings never changes an answer.
+16. The ban never stops a program from getting capped baselines and statements.
 
 ## Other rules
 - An event may fall on a weekend or a holiday. Its ten days are still weekdays.

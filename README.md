@@ -167,15 +167,35 @@ The whole call can fail with one of these cases of `Refusal`:
 Each event's baseline reads the whole list of events, so the time grows with the square of their number. A thousand take about 40 ms, and 20,000 about 15 s.
 
 ## The uncapped figure, and banning it
-With no cap, a customer can raise their baseline without limit by using more on the event morning. So `uncapped` is an opt-out, and `cap` is always `:uncapped`, both on its result and on each row of `hours`. So a row that you print or save keeps its mark. To ban it, add this line to the `limits` block in your program's package.stet, and a program that calls it won't build:
+With no cap, a customer can raise their baseline without limit by using more on the event morning. So `uncapped` is an opt-out, and `cap` is always `:uncapped`, both on its result and on each row of `hours`. So a row that you print or save keeps its mark.
 
-    nobody may use acme/baseline.uncapped
-
-The same line bans the uncapped statement, and a capped one still builds. To get an uncapped statement, import acme/baseline/uncapped_season, and call its `settle` in place of `season.settle`. Stet also asks you to grant the package that opt-out, by this line below its entry in your package.stet. The grant doesn't lift a ban.
+To get an uncapped statement, import acme/baseline/uncapped_season, and call its `settle` in place of `season.settle`. Stet also asks you to grant the package that opt-out, by this line below its entry in your package.stet. The grant doesn't lift a ban.
 
     may use baseline.uncapped
 
-`nobody may use other opt-outs` bans both too. The ban doesn't stop a program from doing its own arithmetic on the readings or the morning totals.
+### The ban
+In your package.stet, **replace the line that begins with `limits`** by the lines below, and keep the `may` lines that were under it. If there's no such line, add these at the end. If there are several, also see "If programs need different limits".
+
+    limits
+      nobody may use acme/baseline.uncapped
+
+**Leave no path after `limits`.** A new project has `limits src/main.stet`, which covers only that program. With no path, the block covers every program and library in the project, including those that you add later. None of them builds if it asks for an uncapped baseline or statement, and capped ones are unaffected. If you added the package under another scope, write that in place of `acme`.
+
+### If programs need different limits
+The block's `may` lines now apply to every program too, and a script such as test/run.stet is a program. It's safest to keep the one block, and list all that they need in it, as `stet needs FILE --fix` does. Lines such as `only src/main may use network` can still say which modules use what.
+
+Stet refuses a program or a library that two blocks cover, so you can't add a narrower block beside that one. If you need separate blocks, as a server and its web page do, give each a path, and **repeat the whole ban in every one:**
+
+    limits src
+      nobody may use acme/baseline.uncapped
+
+    limits hosts
+      nobody may use acme/baseline.uncapped
+
+Put each block's own `may` lines under its ban. A path is a folder or a program's main file, so keep each library in a folder. **Whatever is outside those paths then has no ban,** and nothing warns you. So give each new program or library a block with the ban, or put it in a folder that has one. A block that `stet new` or `stet needs --fix` writes for you doesn't have it.
+
+### What no ban reaches
+The ban doesn't stop a program from doing its own arithmetic on the readings or the morning totals.
 
 ## What's proved
 These hold for every input, given that Stet's standard library does what it claims. Some of its claims are assumed, and not proved. The rules that compare two meters are in proved.stet.
@@ -224,7 +244,7 @@ The rules for `Hour`, `Minute`, `WattHours`, `QuarterWattHours`, `Hours`, `Event
 - That it makes no difference to list an event twice, or to list the settled event or a later one (tests/same_day.tests).
 - That a calendar whose events have no windows doesn't decode.
 - The wording of each of the six problems and the two refusals, and how a statement and its lines print.
-- That the ban stops a build that asks for an uncapped baseline or statement, and not one that asks for a capped one (test/ban.sh).
+- That the ban stops a build that asks for an uncapped baseline or statement, and not one that asks for a capped one. It's tried as it's written above, on programs and libraries throughout a new project (test/ban_project.sh), and as one line in one program's block (test/ban.sh).
 - That another program can't change any field of a baseline, a statement, a line or a `Paid`, build one of its own, decode one from JSON, or leave a field out of a `Calendar`, a `PastEvent`, an `Event`, an `Hours`, an `HourlyBaseline`, a `Reading` or a `QuarterReading`, a price out of a `PricedEvent` or a mark out of an `HourlyReduction` (test/misuse.sh).
 - That one meter can't be made from both kinds of reading (test/misuse.sh).
 - That a quarter-hour meter's statement names the same problems as an hourly one's, and that the order of the readings doesn't change which are named (tests/season_model.tests).

@@ -1,11 +1,11 @@
 #!/bin/sh
-# Shows that a settlement team's ban on the uncapped baseline holds, and that there's no way around
-# it.
+# Shows that one line bans the uncapped baseline from the program whose block has it, and that the
+# package offers no way around it. Teams rely on this line by itself, so it has to go on working.
 set -e
 . test/app.sh
 
 ban='nobody may use acme/baseline.uncapped'
-grep -qxF "    $ban" "$package/README.md" || { echo "README.md should give the line '$ban'"; exit 1; }
+grep -qxF "      $ban" "$package/README.md" || { echo "README.md should give '$ban'"; exit 1; }
 
 prints 'uncapped 2000' "$no_ban" "$uncapped"
 prints 'capped 1200' "$ban" "$capped"

@@ -57,3 +57,28 @@ for kind in tool server daemon 'package --name bills'; do
   library hosts/bill.stet uncapped_baseline
   banned hosts/bill.stet --lib c
 done
+
+# A narrower block can't take a program out of the ban.
+new_project tool empty
+ban
+printf '\nlimits src/report/main.stet\n  may read args\n' >> package.stet
+program src/report/main.stet uncapped_statement
+if stet build src/report/main.stet > "$log" 2>&1; then echo "two blocks shouldn't build"; exit 1; fi
+grep -q 'both cover this program' "$log" || { cat "$log"; exit 1; }
+
+# README.md's separate blocks each have the whole ban, and hold for what's in their folders.
+new_project tool empty
+sed '/^limits/,/may run/d' package.stet > "$work/limited"
+mv "$work/limited" package.stet
+for folder in src hosts; do
+  passage "limits $folder" > "$work/block"
+  sed "s/^limits $folder\$/limits/" "$work/block" | diff "$work/ban" -
+  cat "$work/block" >> package.stet
+done
+
+library hosts/bill.stet uncapped_statement
+banned hosts/bill.stet --lib c
+program src/report/main.stet uncapped_statement
+banned src/report/main.stet
+program src/report/main.stet capped_statement
+prints "$capped_total" src/report/main.stet

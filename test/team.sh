@@ -32,11 +32,11 @@ new_project() {
   add_baseline acme
 }
 
-# Puts README.md's ban in the limits that the project came with.
+# Replaces the `limits` line by README.md's ban, or adds the ban at the end if there's no such line.
 ban() {
   passage 'nobody may use' > "$work/ban"
-  sed 's/^/  /' "$work/ban" > "$work/lines"
-  sed "/^limits /r $work/lines" package.stet > "$work/limited"
+  grep -q '^limits' package.stet || printf '\nlimits\n' >> package.stet
+  sed -e "/^limits/r $work/ban" -e '/^limits/d' package.stet > "$work/limited"
   mv "$work/limited" package.stet
 }
 
