@@ -19,32 +19,70 @@ write_billing() {
   quietly stet check --fix
 }
 
-# Moves to a new project whose program calls the package $1, with every grant that it asks for.
+# Gives every grant that the last `stet add` asked for.
+grant_all() {
+  sed -n 's/^`\([^`]*\)` will need `\([^`]*\)`.*/\1 \2/p' "$log" | while read -r name grant; do
+    awk -v name="$name" -v grant="$grant" \
+      '{ print } $1 == "package" && $2 == name { print "  " grant }' package.stet > "$work/granted"
+    mv "$work/granted" package.stet
+  done
+}
+
+# Moves to a new project whose program calls the package $1.
 project_calling() {
   new_project tool empty
   quietly stet add "$work/$1" "vendor/$1"
-  sed -n 's/^`\([^`]*\)` will need `\([^`]*\)`.*/\1 \2/p' "$log" | while read -r name grant; do
-    awk -v name="$name" -v grant="$grant" '{ print } $1 == "package" && $2 == name { print "  " grant }' \
-      package.stet > "$work/granted"
-    mv "$work/granted" package.stet
-  done
-
+  grant_all
   printf 'import vendor/%s\nfn main() { Console.print(%s.figure()) }\n' "$1" "$1" > src/main.stet
 }
 
-write_billing capped_statement vendor
-project_calling billing
-ban
-prints "$capped_total" src/main.stet
+# With no ban, the project's program prints $1. With the ban, it's refused if the figure $2 is
+# uncapped, and is otherwise unaffected.
+check_ban() {
+  prints "$1" src/main.stet
+  ban
+  case $2 in
+    capped_*) prints "$1" src/main.stet ;;
+    *) banned src/main.stet ;;
+  esac
+}
 
-write_billing uncapped_statement vendor
-project_calling billing
-prints "$uncapped_total" src/main.stet
-ban
-banned src/main.stet
+for figure in capped_statement uncapped_statement uncapped_baseline; do
+  case $figure in
+    capped_statement) answer=$capped_total ;;
+    uncapped_statement) answer=$uncapped_total ;;
+    uncapped_baseline) answer=1500 ;;
+  esac
 
-write_billing uncapped_baseline vendor
-project_calling billing
-prints 1500 src/main.stet
-ban
-banned src/main.stet
+  # The copy may have the team's scope, or another.
+  for scope in acme vendor; do
+    write_billing $figure $scope
+    project_calling billing
+    check_ban "$answer" $figure
+  done
+
+  # It may come with a package that the team never added.
+  new_package portal
+  quietly stet add "$work/billing" vendor/billing
+  grant_all
+  printf 'pub module\nimport vendor/billing\npub fn figure() -> Text { billing.figure() }\n' > portal.stet
+  quietly stet check --fix
+  project_calling portal
+  check_ban "$answer" $figure
+
+  # It may be a folder of the team's own project.
+  new_project tool empty
+  mkdir libs
+  cp -R deps/acme.baseline libs/baseline
+  rm libs/baseline/package.stet
+  printf 'folder libs/baseline restricted\n  may use baseline.uncapped\n' >> package.stet
+  program src/main.stet $figure baseline
+  check_ban "$answer" $figure
+
+  # A trusted package has every right, and the ban still holds if it uses the team's copy.
+  write_billing $figure acme
+  project_calling billing
+  sed '/^package vendor\/billing /{s/$/ trusted/;q;}' package.stet > "$work/trusted"
+  mv "$work/trusted" package.stet
+  check_ban "$answer" $figure
+done
