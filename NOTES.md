@@ -5,7 +5,7 @@
 2. The five days that are averaged are those of the ten on which I used the most over the event window.
 3. Each hour's unadjusted baseline lies between the smallest and the largest reading of those five days for that hour.
 4. My capped baseline is never under 80% or over 120% of my unadjusted one.
-5. An uncapped figure or payment is always marked as uncapped. If I ban it as README.md says, nothing in my project builds that gets one from this package, whatever I've granted.
+5. An uncapped figure or payment is always marked as uncapped. If I ban it as README.md says, nothing in my project builds that gets one from this package or an unchanged copy of it, whatever I've granted. README.md lists what no ban reaches.
 6. Every figure is a whole number of watt-hours, rounded half up, unless that would break the cap.
 7. I'm never settled on a reading that's missing or in doubt.
 8. Cutting power during the window of an event in my calendar never lowers my baseline for any event, on that day or another, capped or uncapped. Nor does cutting it during the window of the event that's being settled, listed or not.
@@ -32,7 +32,7 @@
 - Every day has 24 hours, even when the clocks change. A baseline that needs the skipped hour is refused. So is one that needs the repeated hour, unless its two readings are equal, and then they count once. With quarter-hour readings, the two for each quarter have to be equal, and equal totals aren't enough.
 - An hour that has only one, two or three of its quarters is missing.
 - An hour that has one quarter in conflict and another missing is reported as in conflict.
-- A ban covers the function `uncapped` and the uncapped statement. A capped baseline still shows its morning totals.
+- A ban that a team has already written, as `nobody may use acme/baseline.uncapped`, covers the function `uncapped` and the uncapped statement. A capped baseline still shows its morning totals.
 - A refusal gives one problem, even if there are several.
 - An uncapped baseline that's too large only holds its own line. A saving that's too large refuses the statement, even at a price of zero.
 - Using less can make a statement too large. It's then refused, and never paid at a lower figure.

@@ -178,8 +178,22 @@ In your package.stet, **replace the line that begins with `limits`** by the line
 
     limits
       nobody may use acme/baseline.uncapped
+      nobody may use other opt-outs
 
-**Leave no path after `limits`.** A new project has `limits src/main.stet`, which covers only that program. With no path, the block covers every program and library in the project, including those that you add later. None of them builds if it asks for an uncapped baseline or statement, and capped ones are unaffected. If you added the package under another scope, write that in place of `acme`.
+**Leave no path after `limits`.** A new project has `limits src/main.stet`, which covers only that program. With no path, the block covers every program and library in the project, including those that you add later. None of them builds if it asks for an uncapped baseline or statement, and capped ones are unaffected.
+
+**Keep both `nobody` lines.** The first bans the copy that you added, even from a package that you trust. Write your own scope in place of `acme`, and leave that line out only if you haven't added this package yourself. The second bans any copy that comes with another package, whatever its scope, so you don't have to know that it's there. The first by itself doesn't stop those.
+
+The ban goes by the modules that are imported, and not by what's called. So if another package offers both figures from one module, that whole module is refused.
+
+### Allowing an unrelated opt-out
+The second line also refuses opt-outs that have nothing to do with baselines, from Stet's libraries or any package. To allow one, keep the ban, and add a line to the same block that names the opt-out and the modules that may use it:
+
+    only src/main may use system.any_path
+
+Stet's error gives the name to write. For a package's own use, the module is its folder, such as `deps/vendor.billing`. If the opt-out's package only came bundled with another, add it yourself too, or Stet rejects the line for programs that don't import it. Some new projects need such a line from the start, as a server does for its test/run.stet.
+
+Stet suggests the same kind of line when it refuses an uncapped figure. **Never add one that names `uncapped` or `uncapped_season`,** since that can lift the ban.
 
 ### If programs need different limits
 The block's `may` lines now apply to every program too, and a script such as test/run.stet is a program. It's safest to keep the one block, and list all that they need in it, as `stet needs FILE --fix` does. Lines such as `only src/main may use network` can still say which modules use what.
@@ -188,14 +202,19 @@ Stet refuses a program or a library that two blocks cover, so you can't add a na
 
     limits src
       nobody may use acme/baseline.uncapped
+      nobody may use other opt-outs
 
     limits hosts
       nobody may use acme/baseline.uncapped
+      nobody may use other opt-outs
 
 Put each block's own `may` lines under its ban. A path is a folder or a program's main file, so keep each library in a folder. **Whatever is outside those paths then has no ban,** and nothing warns you. So give each new program or library a block with the ban, or put it in a folder that has one. A block that `stet new` or `stet needs --fix` writes for you doesn't have it.
 
 ### What no ban reaches
-The ban doesn't stop a program from doing its own arithmetic on the readings or the morning totals.
+- **Source files that were pasted in.** If this package's files are among your own, or among another package's own, calling them isn't an opt-out. A package that does so still has to ask you for a grant that names `uncapped`, so refuse that. Nothing that's capped needs one.
+- **A copy that's used by code that you've marked `trusted`** in package.stet, unless it's the one that the first line names. Stet doesn't count a trusted package's or folder's opt-outs, and it needs no grants.
+- **A copy that's been changed,** or code that does its own arithmetic on the readings or the morning totals.
+- **Code in tests,** and a subfolder that has a package.stet of its own, which is another project.
 
 ## What's proved
 These hold for every input, given that Stet's standard library does what it claims. Some of its claims are assumed, and not proved. The rules that compare two meters are in proved.stet.
@@ -244,7 +263,7 @@ The rules for `Hour`, `Minute`, `WattHours`, `QuarterWattHours`, `Hours`, `Event
 - That it makes no difference to list an event twice, or to list the settled event or a later one (tests/same_day.tests).
 - That a calendar whose events have no windows doesn't decode.
 - The wording of each of the six problems and the two refusals, and how a statement and its lines print.
-- That the ban stops a build that asks for an uncapped baseline or statement, and not one that asks for a capped one. It's tried as it's written above, on programs and libraries throughout a new project (test/ban_project.sh), and as one line in one program's block (test/ban.sh).
+- That the ban stops a build that asks for an uncapped baseline or statement, and not one that asks for a capped one. It's tried as it's written above, on programs and libraries throughout a new project (test/ban_project.sh) and on copies of this package (test/ban_copies.sh), and as its first line alone in one program's block (test/ban.sh). Allowing an unrelated opt-out leaves it in force (test/ban_copies.sh).
 - That another program can't change any field of a baseline, a statement, a line or a `Paid`, build one of its own, decode one from JSON, or leave a field out of a `Calendar`, a `PastEvent`, an `Event`, an `Hours`, an `HourlyBaseline`, a `Reading` or a `QuarterReading`, a price out of a `PricedEvent` or a mark out of an `HourlyReduction` (test/misuse.sh).
 - That one meter can't be made from both kinds of reading (test/misuse.sh).
 - That a quarter-hour meter's statement names the same problems as an hourly one's, and that the order of the readings doesn't change which are named (tests/season_model.tests).

@@ -61,11 +61,19 @@ for figure in capped_statement uncapped_statement uncapped_baseline; do
     check_ban "$answer" $figure
   done
 
-  # It may come with a package that the team never added.
+  # It may be used by a package that the team never added. `--fix` lists what the portal reaches,
+  # and drops the imports that it doesn't need for that.
   new_package portal
+  add_baseline vendor
   quietly stet add "$work/billing" vendor/billing
   grant_all
-  printf 'pub module\nimport vendor/billing\npub fn figure() -> Text { billing.figure() }\n' > portal.stet
+  cat > portal.stet <<'PORTAL'
+pub module
+import vendor/baseline
+import vendor/baseline/uncapped_season
+import vendor/billing
+pub fn figure() -> Text { billing.figure() }
+PORTAL
   quietly stet check --fix
   project_calling portal
   check_ban "$answer" $figure
@@ -86,3 +94,20 @@ for figure in capped_statement uncapped_statement uncapped_baseline; do
   mv "$work/trusted" package.stet
   check_ban "$answer" $figure
 done
+
+# The ban refuses an unrelated opt-out until README.md's line allows it, and then still holds.
+write_billing uncapped_statement vendor
+project_calling billing
+ban
+mv src/main.stet "$work/billed.stet"
+printf 'import system\nfn main() { Console.print("{system.any_path("a")}") }\n' > src/main.stet
+if stet build > "$log" 2>&1; then echo "an opt-out shouldn't have built"; exit 1; fi
+grep -q 'over-limits.*system.any_path' "$log" || { cat "$log"; exit 1; }
+
+passage 'may use system.any_path' > "$work/allow"
+awk -v line="$(cat "$work/allow")" '{ print } /^limits/ { print "  " line }' package.stet > "$work/allowed"
+mv "$work/allowed" package.stet
+prints a src/main.stet
+
+{ echo 'import system'; sed 's/fn main() {/& _ = system.any_path("a");/' "$work/billed.stet"; } > src/main.stet
+banned src/main.stet
