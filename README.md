@@ -263,7 +263,7 @@ The rules for `Hour`, `Minute`, `WattHours`, `QuarterWattHours`, `Hours`, `Event
 - That it makes no difference to list an event twice, or to list the settled event or a later one (tests/same_day.tests).
 - That a calendar whose events have no windows doesn't decode.
 - The wording of each of the six problems and the two refusals, and how a statement and its lines print.
-- That the ban stops a build that asks for an uncapped baseline or statement, and not one that asks for a capped one. It's tried as it's written above, on programs and libraries throughout a new project (test/ban_project.sh) and on copies of this package (test/ban_copies.sh), and as its first line alone in one program's block (test/ban.sh). Allowing an unrelated opt-out leaves it in force (test/ban_copies.sh).
+- That the ban stops a build that asks for an uncapped baseline or statement, and not one that asks for a capped one. It's tried as it's written above, on programs and libraries throughout a new project (test/ban_project.sh) and on copies of this package (test/ban_copies.sh, and slow/ban_more_copies.sh, which is run by hand), and as its first line alone in one program's block (test/ban.sh). Allowing an unrelated opt-out leaves it in force (test/ban_copies.sh).
 - That another program can't change any field of a baseline, a statement, a line or a `Paid`, build one of its own, decode one from JSON, or leave a field out of a `Calendar`, a `PastEvent`, an `Event`, an `Hours`, an `HourlyBaseline`, a `Reading` or a `QuarterReading`, a price out of a `PricedEvent` or a mark out of an `HourlyReduction` (test/misuse.sh).
 - That one meter can't be made from both kinds of reading (test/misuse.sh).
 - That a quarter-hour meter's statement names the same problems as an hourly one's, and that the order of the readings doesn't change which are named (tests/season_model.tests).

@@ -112,3 +112,53 @@ banned() {
 
   grep 'error: over-limits.*nobody may use' "$log" | grep -q uncapped || { cat "$log"; exit 1; }
 }
+
+# Moves to a new, empty package called $1.
+new_package() {
+  cd "$work"
+  rm -rf "$1"
+  quietly stet new "$1" package empty
+  cd "$1"
+}
+
+# Writes a billing package that asks for $1, from its own copy under the scope $2.
+write_billing() {
+  new_package billing
+  add_baseline "$2"
+  { echo 'pub module'; module "$1" "$2/baseline"; } > billing.stet
+  quietly stet check --fix
+}
+
+# Gives every grant that the last `stet add` asked for.
+grant_all() {
+  sed -n 's/^`\([^`]*\)` will need `\([^`]*\)`.*/\1 \2/p' "$log" | while read -r name grant; do
+    awk -v name="$name" -v grant="$grant" \
+      '{ print } $1 == "package" && $2 == name { print "  " grant }' package.stet > "$work/granted"
+    mv "$work/granted" package.stet
+  done
+}
+
+# Moves to a new project whose program calls the package $1.
+project_calling() {
+  new_project tool empty
+  quietly stet add "$work/$1" "vendor/$1"
+  grant_all
+  printf 'import vendor/%s\nfn main() { Console.print(%s.figure()) }\n' "$1" "$1" > src/main.stet
+}
+
+# The project's program asks for the figure $1, and has to get it with no ban. With the ban, it's
+# refused if the figure is uncapped, and is otherwise unaffected.
+check_ban() {
+  case $1 in
+    capped_statement) answer=$capped_total ;;
+    uncapped_statement) answer=$uncapped_total ;;
+    uncapped_baseline) answer=1500 ;;
+  esac
+
+  prints "$answer" src/main.stet
+  ban
+  case $1 in
+    capped_*) prints "$answer" src/main.stet ;;
+    *) banned src/main.stet ;;
+  esac
+}
