@@ -10,15 +10,15 @@ const readings_csv: Str = embed "readings.csv"
 data Row { date: Date, hour: Hour, watt_hours: WattHours }
 Row is csv.Csv
 
+fn read_hourly(text: Str) -> List<Reading> {
+  rows = csv.decode<Row>(text, ',')
+  rows.map(row => Reading { date: row.date, hour: row.hour, watt_hours: row.watt_hours })
+}
+
 fn july(day: Int) -> Date { Date.of(2026, 7, day) else panic("July has that day") }
 
 fn main() {
-  rows = csv.decode<Row>(readings_csv, ',')
-  meter = Meter.of(rows.map(row => Reading {
-    date: row.date,
-    hour: row.hour,
-    watt_hours: row.watt_hours,
-  }))
+  meter = Meter.of(read_hourly(readings_csv))
 
   calendar = Calendar {
     holidays: Set.of([july(20)]),

@@ -1,4 +1,7 @@
+import baseline { Minute, QuarterReading, QuarterWattHours }
+import season
 import system { FakeLog, FakeStdout }
+import ../src/helpers { empty_calendar, july_readings, priced_event, readings_from }
 
 test "a morning that was 29% busier raises the baseline by 20%" {
   var stdout = FakeStdout.new()
@@ -11,4 +14,41 @@ test "a morning that was 29% busier raises the baseline by 20%" {
     "15:00  54961 Wh, adjusted to 65953 Wh",
     "16:00  51072 Wh, adjusted to 61286 Wh",
   ]
+}
+
+fn total(meter: Meter) -> Text {
+  statement = season.settle(meter, empty_calendar, [priced_event(july(22), 14, 16)])
+  copy "{statement}".lines()[1]
+}
+
+data QuarterRow { date: Date, hour: Hour, minute: Minute, watt_hours: QuarterWattHours }
+QuarterRow is csv.Csv
+
+test "flat quarter-hour data isn't taken for repeated hourly readings" {
+  var text = "date,hour,minute,watt_hours\n"
+  for reading in july_readings(readings_from(july(22), 14, [0, 0])) {
+    for minute in 0..60 by 15 {
+      text.add("{reading.date},{reading.hour},{minute},{reading.watt_hours / 4}\n")
+    }
+  }
+
+  quarters = csv.decode<QuarterRow>(text, ',').map(row => QuarterReading {
+    date: row.date,
+    hour: row.hour,
+    minute: row.minute,
+    watt_hours: row.watt_hours,
+  })
+
+  expect total(Meter.of_quarter_hours(quarters)) == "Total capped: 2000 Wh, 100 c, 0 held"
+  expect read_hourly(text) fails csv.RecordError { column: "minute", .. }
+}
+
+test "an hourly row that's given twice counts once" {
+  event_day = readings_from(july(22), 10, [1500, 1500, 1500, 1000, 700, 700])
+  var text = "date,hour,watt_hours\n2026-07-22,14,700\n"
+  for reading in july_readings(event_day) {
+    text.add("{reading.date},{reading.hour},{reading.watt_hours}\n")
+  }
+
+  expect total(Meter.of(read_hourly(text))) == "Total capped: 1000 Wh, 50 c, 0 held"
 }
