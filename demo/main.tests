@@ -52,3 +52,37 @@ test "an hourly row that's given twice counts once" {
 
   expect total(Meter.of(read_hourly(text))) == "Total capped: 1000 Wh, 50 c, 0 held"
 }
+
+// Returns a file that has the same row under each of those columns.
+fn file_with(columns: [Text]) -> Text {
+  var file = csv.Writer.for_programs(',')
+  file.write_row(columns)
+  file.write_row(columns.map(column => if column == "date" { "2026-07-22" } else { "15" }))
+  file.take_text()
+}
+
+fn each_order_of_columns() -> List<Text> {
+  var columns: List<Text> = ["date"]
+  columns.insert(each(0..=1), "hour")
+  columns.insert(each(0..=2), "watt_hours")
+  columns
+}
+
+test "hourly data may have its three columns in any order" {
+  expect read_hourly(file_with(each_order_of_columns()))
+    == [Reading { date: july(22), hour: 15, watt_hours: 15 }]
+}
+
+test "any other column is refused by name, wherever it is" (name: Text, is_repeated: Bool) {
+  var columns = each_order_of_columns()
+  if columns.has(name) { return }
+
+  columns.insert(each(0..=3), name)
+  if is_repeated { columns.push(name) }
+  expect read_hourly(file_with(columns)) fails csv.RecordError { column, .. } and column == name
+}
+
+test "minutes are refused when they have no column of their own" {
+  row = each("2026-07-22,14,250,15", "2026-07-22,14:15,250", "2026-07-22 14:15:00,14,250")
+  expect not (read_hourly("date,hour,watt_hours\n{row}\n") succeeds)
+}
