@@ -17,6 +17,7 @@
 14. I get the same baselines and payments from a quarter-hour meter as from an hourly meter that recorded the same use, if their gaps and conflicts are in the same hours.
 15. The order of my readings never changes an answer.
 16. The ban never stops a program from getting capped baselines and statements.
+17. If I read hourly data as README.md says, data that has minutes is refused, and never settled.
 
 ## Other rules
 - An event may fall on a weekend or a holiday. Its ten days are still weekdays.
@@ -33,6 +34,7 @@
 - An hour that has only one, two or three of its quarters is missing.
 - An hour that has one quarter in conflict and another missing is reported as in conflict.
 - A ban that a team has already written, as `nobody may use acme/baseline.uncapped`, covers the function `uncapped` and the uncapped statement. A capped baseline still shows its morning totals.
+- The demo refuses a column that's empty or has no name, like any other that it doesn't know. If there are several, it names the first.
 - A refusal gives one problem, even if there are several.
 - An uncapped baseline that's too large only holds its own line. A saving that's too large refuses the statement, even at a price of zero.
 - Using less can make a statement too large. It's then refused, and never paid at a lower figure.

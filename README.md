@@ -37,7 +37,7 @@ fn main() {
   }
 }
 ```
-demo/main.stet is a fuller program, which takes its readings from CSV.
+demo/main.stet is a fuller program, which takes its readings from CSV. To read CSV or JSON yourself, see "Reading hourly data".
 
 | Call | What it does |
 |-|-|
@@ -50,7 +50,7 @@ demo/main.stet is a fuller program, which takes its readings from CSV.
 
 A `Baseline` also has the ten days, the five that were chosen and the morning totals, so that a customer can check the figures. Its rows are plain data, so your program can change a copy of one, including its mark.
 
-Dates and hours are the customer's local ones. Hour 14 runs from 14:00 to 15:00, and `Hours` doesn't include its `end`. The morning and the window each have at least one hour. The morning has to end by the time the window starts, and the window by midnight. An hourly reading is a whole number of watt-hours, from 0 to about 7.6 × 10^16, which is the most for which five days' total fits in an Int. Building a value that breaks one of these rules panics, so test outside data first, as with `WattHours.of(n)`, or decode it into these types as the demo does.
+Dates and hours are the customer's local ones. Hour 14 runs from 14:00 to 15:00, and `Hours` doesn't include its `end`. The morning and the window each have at least one hour. The morning has to end by the time the window starts, and the window by midnight. An hourly reading is a whole number of watt-hours, from 0 to about 7.6 × 10^16, which is the most for which five days' total fits in an Int. Building a value that breaks one of these rules panics, so test outside data first, as with `WattHours.of(n)`, or decode it into these types as shown below.
 
 The calendar lists each event with its date and its window, in any order, and may have several for one date. An earlier day with any event on it is skipped whole. If an hour of the morning is in the window of an event that's listed for the same date, the baseline is refused, and you have to choose another morning. One that ends as that window starts, or starts as it ends, is accepted. You can keep one calendar for the whole season, since it makes no difference if you list the event that's being settled, one that starts later, or the same one twice.
 
@@ -68,6 +68,50 @@ A baseline needs the window's readings on all ten days, and the morning's on the
 | `too_large` | Uncapped only: a figure doesn't fit in an Int. |
 
 NOTES.md says how ties, idle mornings and rounding at the cap are settled.
+
+## Reading hourly data
+**Refuse hourly data that has any column or field besides the date, the hour and the watt-hours.** `csv.decode` and `json.decode` skip the ones that they don't know, so they'd take quarter-hour data for hourly. Check a CSV's header first, as the demo does, and read JSON with `json.decode_strict`:
+
+```stet
+import acme/baseline { Hour, Reading, WattHours }
+import csv
+import json { Json }
+import time { Date }
+
+data Row { date: Date, hour: Hour, watt_hours: WattHours }
+Row is csv.Csv
+Row is Json
+
+fn read_hourly(text: Str) -> List<Reading> {
+  var header = csv.reader(text, ',')
+  known = csv.column_names<Row>()
+  if header.next() and header.row.first_where(name => not known.has(name)) is some(column) {
+    fail csv.RecordError { column, line: header.line, message: "isn't a column of hourly data" }
+  }
+
+  rows = csv.decode<Row>(text, ',')
+  rows.map(row => Reading { date: row.date, hour: row.hour, watt_hours: row.watt_hours })
+}
+
+fn read_hourly_json(text: Str) -> Reading {
+  row = json.decode_strict<Row>(text)
+  Reading { date: row.date, hour: row.hour, watt_hours: row.watt_hours }
+}
+
+fn main() {
+  // This prints "minute: isn't a column of hourly data, on line 1".
+  file = "date,hour,minute,watt_hours\n2026-07-22,14,15,250\n"
+  Console.print("{read_hourly(file).size} readings" catch problem { "{problem}" })
+
+  // This prints "refused at minute".
+  object = `{"date":"2026-07-22","hour":14,"minute":15,"watt_hours":250}`
+  Console.print("{read_hourly_json(object)}" catch problem { "refused at {problem.path}" })
+}
+```
+
+A JSON error names the field in its `path`, and not in its text. For an array of readings, decode a `List<Row>` in the same way.
+
+**Once you've dropped the minute, the package can't tell quarters from repeats.** Equal hourly readings count once, so four quarters of 250 Wh become an hour of 250 Wh, and are paid a quarter of what's due with no warning. Pass data that has minutes as quarter-hour readings.
 
 ## Passing quarter-hour readings
 If a meter reports every fifteen minutes, pass its readings as they come to `Meter.of_quarter_hours`. It adds them up into hours, and the meter serves wherever an hourly one does.
@@ -267,6 +311,7 @@ The rules for `Hour`, `Minute`, `WattHours`, `QuarterWattHours`, `Hours`, `Event
 - That another program can't change any field of a baseline, a statement, a line or a `Paid`, build one of its own, decode one from JSON, or leave a field out of a `Calendar`, a `PastEvent`, an `Event`, an `Hours`, an `HourlyBaseline`, a `Reading` or a `QuarterReading`, a price out of a `PricedEvent` or a mark out of an `HourlyReduction` (test/misuse.sh).
 - That one meter can't be made from both kinds of reading (test/misuse.sh).
 - That a quarter-hour meter's statement names the same problems as an hourly one's, and that the order of the readings doesn't change which are named (tests/season_model.tests).
+- That the demo, and the way to read hourly data above, refuse any other column or field (demo/main.tests and test/hourly.sh).
 - That an hour's mark shows when it's printed or written as JSON.
 - That the examples above build, and print what they say (test/readme.sh), and what the demo prints.
 

@@ -10,7 +10,15 @@ const readings_csv: Str = embed "readings.csv"
 data Row { date: Date, hour: Hour, watt_hours: WattHours }
 Row is csv.Csv
 
+// `csv.decode` skips a column that Row doesn't have. With its minute skipped, an hour's four equal
+// quarters would count once, and be paid a quarter of what's due.
 fn read_hourly(text: Str) -> List<Reading> {
+  var header = csv.reader(text, ',')
+  known = csv.column_names<Row>()
+  if header.next() and header.row.first_where(name => not known.has(name)) is some(column) {
+    fail csv.RecordError { column, line: header.line, message: "isn't a column of hourly data" }
+  }
+
   rows = csv.decode<Row>(text, ',')
   rows.map(row => Reading { date: row.date, hour: row.hour, watt_hours: row.watt_hours })
 }
