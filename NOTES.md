@@ -1,5 +1,8 @@
 # Notes
 
+## Open questions about the spec
+- **Are these exceptions to rules 5 and 16 acceptable?** Stet's limits can't see an unchanged copy that's pasted in as source files, or one with an unknown scope that's used by `trusted` code. And they refuse the whole of another package's module if it offers both figures, even for a capped call. README.md gives all three as limits.
+
 ## What must always hold
 1. The ten days are the most recent weekdays before the event that are neither holidays nor earlier event days.
 2. The five days that are averaged are those of the ten on which I used the most over the event window.
@@ -33,7 +36,7 @@
 - Every day has 24 hours, even when the clocks change. A baseline that needs the skipped hour is refused. So is one that needs the repeated hour, unless its two readings are equal, and then they count once. With quarter-hour readings, the two for each quarter have to be equal, and equal totals aren't enough.
 - An hour that has only one, two or three of its quarters is missing.
 - An hour that has one quarter in conflict and another missing is reported as in conflict.
-- A ban that a team has already written, as `nobody may use acme/baseline.uncapped`, covers the function `uncapped` and the uncapped statement. A capped baseline still shows its morning totals.
+- By itself, `nobody may use acme/baseline.uncapped` covers that copy's `uncapped` and its uncapped statement, in the programs that its block covers. A capped baseline still shows its morning totals.
 - The demo refuses a column that's empty or has no name, like any other that it doesn't know. If there are several, it names the first.
 - A refusal gives one problem, even if there are several.
 - An uncapped baseline that's too large only holds its own line. A saving that's too large refuses the statement, even at a price of zero.

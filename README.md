@@ -218,7 +218,7 @@ To get an uncapped statement, import acme/baseline/uncapped_season, and call its
     may use baseline.uncapped
 
 ### The ban
-In your package.stet, **replace the line that begins with `limits`** by the lines below, and keep the `may` lines that were under it. If there's no such line, add these at the end. If there are several, also see "If programs need different limits".
+In your package.stet, **replace the line that begins with `limits`** by the lines below, and keep the `may` lines that were under it. If there's no such line, add these at the end. If there are several, your programs have different limits, so follow the section on that instead.
 
     limits
       nobody may use acme/baseline.uncapped
@@ -235,12 +235,16 @@ The second line also refuses opt-outs that have nothing to do with baselines, fr
 
     only src/main may use system.any_path
 
-Stet's error gives the name to write. For a package's own use, the module is its folder, such as `deps/vendor.billing`. If the opt-out's package only came bundled with another, add it yourself too, or Stet rejects the line for programs that don't import it. Some new projects need such a line from the start, as a server does for its test/run.stet.
+Stet's error gives the name to write. For a package's own use, the module is its folder, such as `deps/vendor.billing`. If the opt-out's package only came bundled with another, add it yourself too, or Stet rejects the line for programs that don't import it.
+
+Some new projects need such a line from the start, for the script that they come with. In a new server, run `stet needs test/run.stet --fix`, and add:
+
+    only test/run may use exec.any_environment, web.bearer_from_secret
 
 Stet suggests the same kind of line when it refuses an uncapped figure. **Never add one that names `uncapped` or `uncapped_season`,** since that can lift the ban.
 
 ### If programs need different limits
-The block's `may` lines now apply to every program too, and a script such as test/run.stet is a program. It's safest to keep the one block, and list all that they need in it, as `stet needs FILE --fix` does. Lines such as `only src/main may use network` can still say which modules use what.
+The block's `may` lines now apply to every program too, and a script such as test/run.stet is a program. The ban is safest if you keep the one block, and list all that they need in it, as `stet needs FILE --fix` does. Each program may then reach what the others do, but lines such as `only src/main may use network` can still say which modules use what.
 
 Stet refuses a program or a library that two blocks cover, so you can't add a narrower block beside that one. If you need separate blocks, as a server and its web page do, give each a path, and **repeat the whole ban in every one:**
 
@@ -257,7 +261,7 @@ Put each block's own `may` lines under its ban. A path is a folder or a program'
 ### What no ban reaches
 - **Source files that were pasted in.** If this package's files are among your own, or among another package's own, calling them isn't an opt-out. A package that does so still has to ask you for a grant that names `uncapped`, so refuse that. Nothing that's capped needs one.
 - **A copy that's used by code that you've marked `trusted`** in package.stet, unless it's the one that the first line names. Stet doesn't count a trusted package's or folder's opt-outs, and it needs no grants.
-- **A copy that's been changed,** or code that does its own arithmetic on the readings or the morning totals.
+- **A copy that's been changed to have no opt-out,** or code that does its own arithmetic on the readings or the morning totals.
 - **Code in tests,** and a subfolder that has a package.stet of its own, which is another project.
 
 ## What's proved

@@ -28,9 +28,7 @@ printf 'import system\nfn main() { Console.print("{system.any_path("a")}") }\n' 
 if stet build > "$log" 2>&1; then echo "an opt-out shouldn't have built"; exit 1; fi
 grep -q 'over-limits.*system.any_path' "$log" || { cat "$log"; exit 1; }
 
-passage 'may use system.any_path' > "$work/allow"
-awk -v line="$(cat "$work/allow")" '{ print } /^limits/ { print "  " line }' package.stet > "$work/allowed"
-mv "$work/allowed" package.stet
+allow system.any_path
 prints a src/main.stet
 
 { echo 'import system'; sed 's/fn main() {/& _ = system.any_path("a");/' "$work/billed.stet"; } > src/main.stet

@@ -58,6 +58,13 @@ for kind in tool server daemon 'package --name bills'; do
   banned hosts/bill.stet --lib c
 done
 
+# A new server passes its checks once its script is allowed for, as README.md says.
+new_project server
+ban
+stet needs test/run.stet --fix > "$log" 2>&1 || grep -q 'other opt-outs' "$log"
+allow 'only test/run'
+quietly stet check
+
 # A narrower block can't take a program out of the ban.
 new_project tool empty
 ban

@@ -40,6 +40,14 @@ ban() {
   mv "$work/limited" package.stet
 }
 
+# Adds README.md's line that has the text $1 to the ban's block.
+allow() {
+  passage "$1" > "$work/allow"
+  sed 's/^/  /' "$work/allow" > "$work/line"
+  sed "/^limits/r $work/line" package.stet > "$work/allowed"
+  mv "$work/allowed" package.stet
+}
+
 # Prints a module whose `figure` returns $1, from the package that it imports as $2 or else as
 # acme/baseline. The site uses 1,000 Wh an hour, but 1,500 on the event morning and 700 in the window.
 module() {
