@@ -1,5 +1,5 @@
 import json { Json }
-import ./src/helpers { in_july, july, past_event, readings_from }
+import ./src/helpers { in_july, july, past_event, readings_from, steady_readings }
 
 const calendar = Calendar {
   holidays: Set.of([july(20)]),
@@ -92,40 +92,34 @@ test "an uncapped baseline is marked even if its figures are within the cap" {
     == capped(meter, calendar, event).hours.map(row => HourlyBaseline { ..row, cap: :uncapped })
 }
 
-// The window always uses `window_use`. Only the event morning differs from the others.
-fn steady_meter(usual_morning: Int, event_morning: Int, window_use: Int) -> Meter {
-  Meter.of(july(1).through(july(22)).flat_map(day => {
-    morning = if day == event.date { event_morning } else { usual_morning }
-    readings_from(day, 12, [morning, 0, window_use, window_use])
-  }))
-}
-
 test "after five idle mornings, a busy one has a capped baseline and no uncapped one" {
-  meter = steady_meter(usual_morning: 0, event_morning: 1, window_use: 1000)
+  meter = Meter.of(steady_readings(usual_morning: 0, event_morning: 1, window_use: 1000))
   expect adjusted(capped(meter, calendar, event)) == [1200, 1200]
   expect uncapped(meter, calendar, event) fails :no_morning_ratio
 }
 
 test "an uncapped baseline that doesn't fit is refused, and the capped one isn't" {
-  meter = steady_meter(usual_morning: 1, event_morning: 10_000_000_000, window_use: 1_000_000_000)
+  meter = Meter.of(
+    steady_readings(usual_morning: 1, event_morning: 10_000_000_000, window_use: 1_000_000_000)
+  )
   expect adjusted(capped(meter, calendar, event)) == [1_200_000_000, 1_200_000_000]
   expect uncapped(meter, calendar, event) fails :too_large
 }
 
 // A Baseline can't be printed or encoded, so its rows are what a caller passes on.
-data Statement { rows: List<HourlyBaseline> }
-Statement is Json
+data Saved { rows: List<HourlyBaseline> }
+Saved is Json
 
 test "an uncapped figure keeps its mark when its row is printed or saved alone" {
   meter = Meter.of(with_event_morning(each(500, 1100, 1500)))
   for row in uncapped(meter, calendar, event).hours {
     expect "{row}".contains("uncapped")
-    expect json.encode(Statement { rows: [row] }).contains(`"uncapped"`)
+    expect json.encode(Saved { rows: [row] }).contains(`"uncapped"`)
   }
 
   for row in capped(meter, calendar, event).hours {
     expect not "{row}".contains("uncapped")
-    expect json.encode(Statement { rows: [row] }).contains(`"capped"`)
+    expect json.encode(Saved { rows: [row] }).contains(`"capped"`)
   }
 }
 

@@ -1,14 +1,10 @@
 import ./baseline { Event, Hours, Reading }
 import ./src/helpers { empty_calendar, in_july, july, july_readings, past_event, priced_event }
-import ./src/helpers { readings_from, ten_days }
+import ./src/helpers { printed, readings_from, ten_days }
 
 fn usual(day: Int, price: Int = 50) -> PricedEvent { priced_event(july(day), 14, 16, price) }
 
 fn in_window(day: Int, amounts: [Int]) -> List<Reading> { readings_from(july(day), 14, amounts) }
-
-fn printed(readings: [Reading], events: [PricedEvent]) -> List<Text> {
-  "{settle(Meter.of(readings), empty_calendar, events)}".split('\n').map(row => copy row)
-}
 
 fn paid(entry: Line) -> Paid {
   :paid(earned) = entry.outcome else panic("the line is paid")
@@ -16,15 +12,15 @@ fn paid(entry: Line) -> Paid {
 }
 
 test "events are settled in order, once each, and neither lowers the other's baseline" {
-  readings = july_readings(in_window(22, [400, 1100]) + in_window(23, [900, 1300]))
+  meter = Meter.of(july_readings(in_window(22, [400, 1100]) + in_window(23, [900, 1300])))
   events = [usual(23), usual(22), usual(22)]
-  expect printed(readings, events) == [
+  expect printed(meter, events) == [
     "2026-07-22 14:00-16:00 capped: 500 Wh at 50 c/kWh, 25 c",
     "2026-07-23 14:00-16:00 capped: 0 Wh at 50 c/kWh, 0 c",
     "Total capped: 500 Wh, 25 c, 0 held",
   ]
 
-  lines = settle(Meter.of(readings), empty_calendar, events).lines
+  lines = settle(meter, empty_calendar, events).lines
   expect lines.map(entry => PricedEvent { event: entry.event, price: entry.price })
     == [usual(22), usual(23)]
   expect lines.flat_map(entry => paid(entry).hours.map(row => row.reduction))
@@ -33,14 +29,14 @@ test "events are settled in order, once each, and neither lowers the other's bas
 }
 
 test "each event's payment is rounded by itself" {
-  readings = july_readings(in_window(22, [995, 995]) + in_window(23, [995, 995]))
-  expect printed(readings, [usual(22), usual(23)]) == [
+  meter = Meter.of(july_readings(in_window(22, [995, 995]) + in_window(23, [995, 995])))
+  expect printed(meter, [usual(22), usual(23)]) == [
     "2026-07-22 14:00-16:00 capped: 10 Wh at 50 c/kWh, 1 c",
     "2026-07-23 14:00-16:00 capped: 10 Wh at 50 c/kWh, 1 c",
     "Total capped: 20 Wh, 2 c, 0 held",
   ]
 
-  expect printed(readings, [usual(22), usual(23, price: 49)]) == [
+  expect printed(meter, [usual(22), usual(23, price: 49)]) == [
     "2026-07-22 14:00-16:00 capped: 10 Wh at 50 c/kWh, 1 c",
     "2026-07-23 14:00-16:00 capped: 10 Wh at 49 c/kWh, 0 c",
     "Total capped: 20 Wh, 1 c, 0 held",
@@ -49,14 +45,14 @@ test "each event's payment is rounded by itself" {
 
 test "a missing reading holds the lines that need it, and the baseline's problem comes first" {
   readings = july_readings(in_window(23, [0, 0])).filter(r => r.date != july(22) or r.hour != 15)
-  expect printed(readings, [usual(22), usual(23)]) == [
+  expect printed(Meter.of(readings), [usual(22), usual(23)]) == [
     "2026-07-22 14:00-16:00 capped: held, there's no reading for 2026-07-22 at 15:00",
     "2026-07-23 14:00-16:00 capped: 2000 Wh at 50 c/kWh, 100 c",
     "Total capped: 2000 Wh, 100 c, 1 held",
   ]
 
   fewer = readings.filter(r => r.date != july(21) or r.hour != 14)
-  expect printed(fewer, [usual(22), usual(23)]) == [
+  expect printed(Meter.of(fewer), [usual(22), usual(23)]) == [
     "2026-07-22 14:00-16:00 capped: held, there's no reading for 2026-07-21 at 14:00",
     "2026-07-23 14:00-16:00 capped: held, there's no reading for 2026-07-21 at 14:00",
     "Total capped: 0 Wh, 0 c, 2 held",
@@ -74,8 +70,8 @@ fn on_the_22nd(morning: (Int, Int), window: (Int, Int)) -> PricedEvent {
 }
 
 test "a day's second event is held if its morning overlaps the first" {
-  readings = july_readings(readings_from(july(22), 10, [100, 100]))
-  expect printed(readings, [on_the_22nd((7, 10), (10, 12)), on_the_22nd((11, 14), (15, 17))]) == [
+  meter = Meter.of(july_readings(readings_from(july(22), 10, [100, 100])))
+  expect printed(meter, [on_the_22nd((7, 10), (10, 12)), on_the_22nd((11, 14), (15, 17))]) == [
     "2026-07-22 10:00-12:00 capped: 1800 Wh at 50 c/kWh, 90 c",
     "2026-07-22 15:00-17:00 capped: held, the morning overlaps another event on 2026-07-22 at 11:00",
     "Total capped: 1800 Wh, 90 c, 1 held",
@@ -83,8 +79,8 @@ test "a day's second event is held if its morning overlaps the first" {
 }
 
 test "windows that only touch are both paid" {
-  readings = july_readings(readings_from(july(22), 10, [100, 100, 500, 500]))
-  expect printed(readings, [on_the_22nd((7, 10), (10, 12)), on_the_22nd((7, 10), (12, 14))]) == [
+  meter = Meter.of(july_readings(readings_from(july(22), 10, [100, 100, 500, 500])))
+  expect printed(meter, [on_the_22nd((7, 10), (10, 12)), on_the_22nd((7, 10), (12, 14))]) == [
     "2026-07-22 10:00-12:00 capped: 1800 Wh at 50 c/kWh, 90 c",
     "2026-07-22 12:00-14:00 capped: 1000 Wh at 50 c/kWh, 50 c",
     "Total capped: 2800 Wh, 140 c, 0 held",
@@ -92,12 +88,12 @@ test "windows that only touch are both paid" {
 }
 
 test "events that overlap are refused, whatever the readings" {
-  readings = if each(true, false) { july_readings([]) } else { [] }
-  expect printed(readings, [
+  meter = Meter.of(if each(true, false) { july_readings([]) } else { [] })
+  expect printed(meter, [
     priced_event(july(22), 14, 17),
     priced_event(july(22), 16, 18),
   ]) fails :events_overlap(july(22), 16)
-  expect printed(readings, [usual(22), usual(22, price: 60)]) fails :events_overlap(july(22), 14)
+  expect printed(meter, [usual(22), usual(22, price: 60)]) fails :events_overlap(july(22), 14)
 }
 
 test "an event that's only in the calendar is skipped over, and gets no line" {
@@ -115,17 +111,18 @@ test "an event may share an hour with one that's only in the calendar" {
 }
 
 test "a payment that fits is exact, and a payment or a total that doesn't is refused" {
-  readings = july_readings(in_window(22, [0, 0]) + in_window(23, [0, 0]), 10_000_000_000_000_000)
-  expect printed(readings, [usual(22, price: 400_000)]) == [
+  meter =
+    Meter.of(july_readings(in_window(22, [0, 0]) + in_window(23, [0, 0]), 10_000_000_000_000_000))
+  expect printed(meter, [usual(22, price: 400_000)]) == [
     "2026-07-22 14:00-16:00 capped: 20000000000000000 Wh at 400000 c/kWh, 8000000000000000000 c",
     "Total capped: 20000000000000000 Wh, 8000000000000000000 c, 0 held",
   ]
 
-  expect printed(readings, [usual(22, price: 500_000)]) fails :too_large
-  expect printed(readings, [usual(22, price: 400_000), usual(23, price: 400_000)]) fails :too_large
+  expect printed(meter, [usual(22, price: 500_000)]) fails :too_large
+  expect printed(meter, [usual(22, price: 400_000), usual(23, price: 400_000)]) fails :too_large
 
   // An overlap still comes first, though it's on a later day.
-  expect printed(readings, [
+  expect printed(meter, [
     usual(22, price: 500_000),
     usual(23),
     usual(23, price: 60),
@@ -134,10 +131,10 @@ test "a payment that fits is exact, and a payment or a total that doesn't is ref
 
 test "a total saving that doesn't fit is refused, even if it's free" {
   days = july(18).through(july(31))
-  readings =
+  meter = Meter.of(
     july_readings(days.flat_map(day => readings_from(day, 14, [0; 10])), 70_000_000_000_000_000)
+  )
   events = days.map(day => priced_event(day, 14, 24, price: 0))
-  expect printed(readings, events[..13]).last()
-    == "Total capped: 9100000000000000000 Wh, 0 c, 0 held"
-  expect printed(readings, events) fails :too_large
+  expect printed(meter, events[..13]).last() == "Total capped: 9100000000000000000 Wh, 0 c, 0 held"
+  expect printed(meter, events) fails :too_large
 }

@@ -1,7 +1,7 @@
 import json { Json }
 import ./season { HourlyReduction }
 import ./src/helpers { empty_calendar, july, july_readings, past_event, priced_event }
-import ./src/helpers { readings_from }
+import ./src/helpers { in_place_of, readings_from, steady_readings }
 
 const events: List<PricedEvent> = [priced_event(july(22), 14, 16)]
 
@@ -32,10 +32,8 @@ test "a baseline that only fails when it's uncapped holds its own line" {
     (1, "the uncapped baseline is too large for an Int"),
   )
 
-  meter = Meter.of(july(1).through(july(23)).flat_map(day => {
-    morning = if day == july(22) { 10_000_000_000_000_000 } else { usual_morning }
-    readings_from(day, 10, [morning, 0, 0, 0, 1000, if day == july(23) { 0 } else { 1000 }])
-  }))
+  usual = steady_readings(usual_morning, event_morning: 10_000_000_000_000_000, window_use: 1000)
+  meter = Meter.of(in_place_of(readings_from(july(23), 15, [0]), usual))
 
   expect "{settle(meter, empty_calendar, events + [priced_event(july(23), 14, 16)])}".lines() == [
     "2026-07-22 14:00-16:00 uncapped: held, {problem}",

@@ -1,7 +1,7 @@
 import baseline { Minute, QuarterReading, QuarterWattHours }
 import season
 import system { FakeLog, FakeStdout }
-import ../src/helpers { empty_calendar, july_readings, priced_event, readings_from }
+import ../src/helpers { july_readings, priced_event, printed, readings_from }
 
 test "a morning that was 29% busier raises the baseline by 20%" {
   var stdout = FakeStdout.new()
@@ -16,10 +16,7 @@ test "a morning that was 29% busier raises the baseline by 20%" {
   ]
 }
 
-fn total(meter: Meter) -> Text {
-  statement = season.settle(meter, empty_calendar, [priced_event(july(22), 14, 16)])
-  copy "{statement}".lines()[1]
-}
+const events: List<season.PricedEvent> = [priced_event(july(22), 14, 16)]
 
 data QuarterRow { date: Date, hour: Hour, minute: Minute, watt_hours: QuarterWattHours }
 QuarterRow is csv.Csv
@@ -39,7 +36,8 @@ test "flat quarter-hour data isn't taken for repeated hourly readings" {
     watt_hours: row.watt_hours,
   })
 
-  expect total(Meter.of_quarter_hours(quarters)) == "Total capped: 2000 Wh, 100 c, 0 held"
+  expect printed(Meter.of_quarter_hours(quarters), events)[1]
+    == "Total capped: 2000 Wh, 100 c, 0 held"
   expect read_hourly(text) fails csv.RecordError { column: "minute", .. }
 }
 
@@ -50,7 +48,7 @@ test "an hourly row that's given twice counts once" {
     text.add("{reading.date},{reading.hour},{reading.watt_hours}\n")
   }
 
-  expect total(Meter.of(read_hourly(text))) == "Total capped: 1000 Wh, 50 c, 0 held"
+  expect printed(Meter.of(read_hourly(text)), events)[1] == "Total capped: 1000 Wh, 50 c, 0 held"
 }
 
 // Returns a file that has the same row under each of those columns.

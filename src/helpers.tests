@@ -1,7 +1,8 @@
 import time { Date }
 import ../baseline { Event }
+import ../season
 import ./calendar { Calendar, PastEvent }
-import ./meter { Hour, Hours, Reading }
+import ./meter { Hour, Hours, Meter, Reading }
 import ./schedule { PricedEvent }
 
 pub const empty_calendar = Calendar { holidays: Set(), past_events: [] }
@@ -36,8 +37,31 @@ pub fn readings_from(date: Date, first_hour: Hour, amounts: [Int]) -> List<Readi
   readings
 }
 
+// Returns the special readings, and the usual ones for every other hour.
+pub fn in_place_of(special: [Reading], usual: [Reading]) -> List<Reading> {
+  special
+    + usual.filter(r => not special.any(other => other.date == r.date and other.hour == r.hour))
+}
+
 // Returns those readings, and one of `usual` for every other hour of July.
 pub fn july_readings(special: [Reading], usual: Int = 1000) -> List<Reading> {
-  all = july(1).through(july(31)).flat_map(day => readings_from(day, 0, [usual; 24]))
-  special + all.filter(r => not special.any(other => other.date == r.date and other.hour == r.hour))
+  in_place_of(
+    special,
+    july(1).through(july(31)).flat_map(day => readings_from(day, 0, [usual; 24])),
+  )
+}
+
+// Returns July's readings from 10:00 to 17:00, for a site whose days are all alike but for the
+// morning of the 22nd. A morning's whole use is in hour 12, and each hour from 14:00 uses
+// `window_use`.
+pub fn steady_readings(usual_morning: Int, event_morning: Int, window_use: Int) -> List<Reading> {
+  july(1).through(july(31)).flat_map(day => {
+    morning = if day == july(22) { event_morning } else { usual_morning }
+    readings_from(day, 10, [0, 0, morning, 0, window_use, window_use, window_use])
+  })
+}
+
+// Returns the lines that the capped statement prints, with nothing else in the calendar.
+pub fn printed(meter: Meter, events: [PricedEvent]) -> List<Text> {
+  "{season.settle(meter, empty_calendar, events)}".split('\n').map(row => copy row)
 }

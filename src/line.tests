@@ -1,16 +1,12 @@
-import ./helpers { empty_calendar, july, priced_event, readings_from }
+import ./helpers { empty_calendar, july, priced_event, readings_from, steady_readings }
 import ./meter { Hours, max_watt_hours }
 
-// The window is from 14:00 to 17:00, and usually uses `usual` in each hour.
-fn baseline_of(usual: Int, morning_ratio: Int = 1) -> Baseline {
-  meter = Meter.of(july(1).through(july(22)).flat_map(day => {
-    morning = if day == july(22) { morning_ratio } else { 1 }
-    readings_from(day, 10, [morning, 0, 0, 0, usual, usual, usual])
-  }))
+const afternoon = priced_event(july(22), 14, 17).event
 
-  event = priced_event(july(22), 14, 17).event
-  if morning_ratio == 1 { return baseline.capped(meter, empty_calendar, event) }
-  baseline.uncapped(meter, empty_calendar, event)
+// It's 1,000 Wh for each hour of the window.
+fn flat_baseline() -> Baseline {
+  meter = Meter.of(steady_readings(usual_morning: 1, event_morning: 1, window_use: 1000))
+  baseline.capped(meter, empty_calendar, afternoon)
 }
 
 fn using(amounts: [Int]) -> Meter { Meter.of(readings_from(july(22), 14, amounts)) }
@@ -26,9 +22,9 @@ fn hours_of(rows: [Int]) -> List<HourlyReduction> {
 }
 
 test "a bad hour counts against its event" {
-  line = against(using([400, 1100, 1000]), baseline_of(1000), 50)
+  line = against(using([400, 1100, 1000]), flat_baseline(), 50)
   :paid(paid) = line.outcome else panic("it's paid")
-  expect paid.baseline == baseline_of(1000)
+  expect paid.baseline == flat_baseline()
   expect paid.hours == [
     HourlyReduction { hour: 14, adjusted: 1000, actual: 400, reduction: 600, cap: :capped },
     HourlyReduction { hour: 15, adjusted: 1000, actual: 1100, reduction: -100, cap: :capped },
@@ -39,7 +35,7 @@ test "a bad hour counts against its event" {
 }
 
 test "a saving is never negative" {
-  expect "{against(using([900, 1300, 1000]), baseline_of(1000), 50)}"
+  expect "{against(using([900, 1300, 1000]), flat_baseline(), 50)}"
     == "2026-07-22 14:00-17:00 capped: 0 Wh at 50 c/kWh, 0 c"
 }
 
@@ -50,9 +46,8 @@ test "a payment is rounded half up" {
 
 test "a line is held over its window's earliest bad hour" {
   conflict = readings_from(july(22), 15, [1]) + readings_from(july(22), 15, [2])
-  expect against(Meter.of(conflict), baseline_of(1000), 50).outcome
-    is :held(:missing_reading(_, 14))
-  expect "{against(Meter.of(conflict + readings_from(july(22), 14, [1])), baseline_of(1000), 50)}"
+  expect against(Meter.of(conflict), flat_baseline(), 50).outcome is :held(:missing_reading(_, 14))
+  expect "{against(Meter.of(conflict + readings_from(july(22), 14, [1])), flat_baseline(), 50)}"
     == "2026-07-22 14:00-17:00 capped: held, the readings for 2026-07-22 at 15:00 disagree"
 }
 
@@ -78,7 +73,8 @@ test "the largest saving and payment are exact, and one more is refused" {
 }
 
 test "a saving that's too large is refused even if it's free, unless the line is held" {
-  huge = baseline_of(max_watt_hours, morning_ratio: 100)
+  readings = steady_readings(usual_morning: 1, event_morning: 100, window_use: max_watt_hours)
+  huge = baseline.uncapped(Meter.of(readings), empty_calendar, afternoon)
   expect against(using([0, 0, 0]), huge, 0) fails :too_large
   expect against(using([0, 0]), huge, 0).outcome is :held(:missing_reading(_, 16))
 }

@@ -3,7 +3,7 @@ import baseline { Hour, Hours, Meter, Minute, QuarterReading }
 import season
 import time { Date }
 import uncapped_season
-import ../src/helpers { empty_calendar, july, priced_event }
+import ../src/helpers { empty_calendar, july, priced_event, printed }
 
 const priced = priced_event(july(22), 14, 16)
 
@@ -31,9 +31,8 @@ fn with_a_cut() -> List<QuarterReading> {
   july_quarters(quarters_from(july(22), 14, [100, 200, 0, 101]))
 }
 
-fn printed(readings: [QuarterReading]) -> List<Text> {
-  meter = Meter.of_quarter_hours(readings)
-  "{season.settle(meter, empty_calendar, [priced])}".split('\n').map(row => copy row)
+fn statement_from(readings: [QuarterReading]) -> List<Text> {
+  printed(Meter.of_quarter_hours(readings), [priced])
 }
 
 const paid_for_the_cut: List<Text> = [
@@ -51,12 +50,12 @@ test "an hour's use is the sum of its quarters, in any order and however often t
   expect meter.reading(july(22), 13) == 1000
   expect meter.reading(july(22), 14) == 401
   expect meter.total(july(22), priced.event.window) == 1401
-  expect printed(readings) == paid_for_the_cut
+  expect statement_from(readings) == paid_for_the_cut
 }
 
 test "an hour with no readings is missing, which only matters if it's needed" {
-  expect printed(with_a_cut().filter(r => r.date != july(19))) == paid_for_the_cut
-  expect printed(with_a_cut().filter(r => r.date != july(22) or r.hour != 15))
+  expect statement_from(with_a_cut().filter(r => r.date != july(19))) == paid_for_the_cut
+  expect statement_from(with_a_cut().filter(r => r.date != july(22) or r.hour != 15))
     == held("there's no reading for 2026-07-22 at 15:00")
 }
 
@@ -94,24 +93,24 @@ test "the largest readings add up exactly" {
 test "a lost quarter isn't paid for as a saving, and only matters if its hour is needed" {
   minute = each(0, 15, 30, 45)
   without = with_a_cut().filter(r => not starts_at(r, july(22), 15, minute))
-  expect printed(without) == held("there's no reading for 2026-07-22 at 15:00")
+  expect statement_from(without) == held("there's no reading for 2026-07-22 at 15:00")
 
   // Repeats of the other three don't make up for it.
-  expect printed(without + without) == held("there's no reading for 2026-07-22 at 15:00")
+  expect statement_from(without + without) == held("there's no reading for 2026-07-22 at 15:00")
 
-  expect printed(with_a_cut().filter(r => not starts_at(r, july(21), 14, minute)))
+  expect statement_from(with_a_cut().filter(r => not starts_at(r, july(21), 14, minute)))
     == held("there's no reading for 2026-07-21 at 14:00")
-  expect printed(with_a_cut().filter(r => not starts_at(r, july(22), 16, minute)))
+  expect statement_from(with_a_cut().filter(r => not starts_at(r, july(22), 16, minute)))
     == paid_for_the_cut
 }
 
 test "two readings of a quarter that disagree spoil its hour, and only that hour" {
   other = QuarterReading { date: july(22), hour: 15, minute: each(0, 15, 30, 45), watt_hours: 249 }
   expected = held("the readings for 2026-07-22 at 15:00 disagree")
-  expect printed([other] + with_a_cut()) == expected
-  expect printed(with_a_cut() + [other]) == expected
-  expect printed(with_a_cut() + [other] + with_a_cut()) == expected
-  expect printed(with_a_cut() + [QuarterReading { ..other, hour: 16 }]) == paid_for_the_cut
+  expect statement_from([other] + with_a_cut()) == expected
+  expect statement_from(with_a_cut() + [other]) == expected
+  expect statement_from(with_a_cut() + [other] + with_a_cut()) == expected
+  expect statement_from(with_a_cut() + [QuarterReading { ..other, hour: 16 }]) == paid_for_the_cut
 }
 
 test "an hour that has both a gap and a conflict is in conflict" {
