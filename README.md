@@ -314,7 +314,7 @@ The rules for `Hour`, `Minute`, `WattHours`, `QuarterWattHours`, `Hours`, `Event
 - That the ban stops a build that asks for an uncapped baseline or statement, and not one that asks for a capped one. It's tried as it's written above, on programs and libraries throughout a new project (test/ban_project.sh) and on copies of this package (test/ban_copies.sh, and slow/ban_more_copies.sh, which is run by hand), and as its first line alone in one program's block (test/ban.sh). Allowing an unrelated opt-out leaves it in force (test/ban_copies.sh).
 - That another program can't change any field of a baseline, a statement, a line or a `Paid`, build one of its own, decode one from JSON, or leave a field out of a `Calendar`, a `PastEvent`, an `Event`, an `Hours`, an `HourlyBaseline`, a `Reading` or a `QuarterReading`, a price out of a `PricedEvent` or a mark out of an `HourlyReduction` (test/misuse.sh).
 - That one meter can't be made from both kinds of reading (test/misuse.sh).
-- That a quarter-hour meter's statement names the same problems as an hourly one's, and that the order of the readings doesn't change which are named (tests/season_model.tests).
+- That a quarter-hour meter's statement names the same problems as an hourly one's, and that the order of the readings doesn't change which are named (tests/season_rules.tests).
 - That the demo, and the way to read hourly data above, refuse any other column or field (demo/main.tests and test/hourly.sh).
 - That an hour's mark shows when it's printed or written as JSON.
 - That the examples above build, and print what they say (test/readme.sh), and what the demo prints.
