@@ -1,6 +1,6 @@
 import ./baseline { Event, Hours, Reading }
-import ./src/helpers { empty_calendar, in_july, july, july_readings, past_event, priced_event }
-import ./src/helpers { printed, readings_from, ten_days }
+import ./src/helpers { date, empty_calendar, in_july, in_place_of, july, july_readings, past_event }
+import ./src/helpers { priced_event, printed, readings_from, ten_days }
 
 fn usual(day: Int, price: Int = 50) -> PricedEvent { priced_event(july(day), 14, 16, price) }
 
@@ -137,4 +137,32 @@ test "a total saving that doesn't fit is refused, even if it's free" {
   events = days.map(day => priced_event(day, 14, 24, price: 0))
   expect printed(meter, events[..13]).last() == "Total capped: 9100000000000000000 Wh, 0 c, 0 held"
   expect printed(meter, events) fails :too_large
+}
+
+test "a season may cross the new year" {
+  windows = [
+    ("2026-12-15", 9000),
+    ("2026-12-16", 2000),
+    ("2026-12-25", 9000),
+    ("2026-12-31", 400),
+    ("2027-01-01", 9000),
+    ("2027-01-04", 400),
+  ]
+
+  winter = date("2026-12-01").through(date("2027-01-31"))
+  meter = Meter.of(
+    in_place_of(
+      windows.flat_map(((day, amount)) => readings_from(date(day), 14, [amount, amount])),
+      winter.flat_map(day => readings_from(day, 0, [1000; 24])),
+    )
+  )
+
+  holidays = Set.of([date("2026-12-25"), date("2027-01-01")])
+  calendar = Calendar { holidays, past_events: [] }
+  events = ["2027-01-04", "2026-12-31"].map(day => priced_event(date(day), 14, 16))
+  expect "{settle(meter, calendar, events)}".lines() == [
+    "2026-12-31 14:00-16:00 capped: 1600 Wh at 50 c/kWh, 80 c",
+    "2027-01-04 14:00-16:00 capped: 1600 Wh at 50 c/kWh, 80 c",
+    "Total capped: 3200 Wh, 160 c, 0 held",
+  ]
 }
