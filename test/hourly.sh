@@ -1,17 +1,16 @@
 #!/bin/sh
 # Shows that README.md's way to read hourly data refuses any column or field that it would drop.
 set -e
-. test/app.sh
+. test/kit.sh
 
-awk '/^```stet$/ { example = ""; next }
-  /^```$/ && example ~ /fn read_hourly/ { printf "%s", example }
-  { example = example $0 "\n" }' "$package/README.md" > src/main.stet
-[ -s src/main.stet ] || { echo "README.md should show how to read hourly data"; exit 1; }
+new_tool
+example=$(examples 'fn read_hourly(')
+cp "$example" src/main.stet
 
 # It reads CSV just as the demo does, so demo/main.tests speaks for both.
 csv_reader() { sed -n '/^data Row /p; /^fn read_hourly(/,/^}/p' "$1"; }
-csv_reader "$package/demo/main.stet" > demo-reader
-csv_reader src/main.stet | diff demo-reader -
+csv_reader "$package/demo/main.stet" > "$work/demo-reader"
+csv_reader src/main.stet | diff "$work/demo-reader" -
 
 cat > src/main.tests <<'TESTS'
 test "a reading is refused with its minute, and accepted without it" {
@@ -29,4 +28,4 @@ test "any other field is refused, wherever it is" (name: Text) {
   expect read_hourly_json("\{{fields.join(",")}}") fails json.Error { .. }
 }
 TESTS
-stet test > log 2>&1 || { cat log; exit 1; }
+quietly stet test
