@@ -20,6 +20,13 @@ for figure in capped_statement uncapped_statement uncapped_baseline; do
   check_ban $figure
 done
 
+# A module that offers both figures is refused whole, even if it's only asked for the capped one.
+write_billing vendor capped_statement uncapped_baseline
+project_calling billing capped_statement
+gets capped_statement src/main.stet
+ban
+banned src/main.stet
+
 # The ban refuses an unrelated opt-out until README.md's line allows it, and then still holds.
 write_billing vendor uncapped_statement
 project_calling billing uncapped_statement
