@@ -454,8 +454,8 @@ spec fn pay_the_same(first: Statement, second: Statement) -> Bool {
 // They only differ in the problem that they give, if both baselines were refused.
 spec fn are_alike(first: Basis, second: Basis) -> Bool {
   first.priced == second.priced
-    and (first.baseline == second.baseline
-      or (first.baseline is :refused(_) and second.baseline is :refused(_)))
+    and (first.answer == second.answer
+      or (first.answer is :refused(_) and second.answer is :refused(_)))
 }
 
 proof fn like_bases_pay_the_same(a: Meter, b: Meter, first: [Basis], second: [Basis]) {
@@ -477,7 +477,7 @@ proof fn like_bases_pay_the_same(a: Meter, b: Meter, first: [Basis], second: [Ba
   }
 
   prove every i in 0..first.size { first[i].saving(a) == second[i].saving(b) } by {
-    if first[i].baseline is :found(found) { same_saving(a, b, found) }
+    if first[i].answer is :found(found) { same_saving(a, b, found) }
   }
 
   prove first.map(basis => basis.saving(a)) == second.map(basis => basis.saving(b))

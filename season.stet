@@ -10,7 +10,7 @@ import ./baseline { Calendar, Meter }
 import ./src/line
 import ./src/refusal
 import ./src/schedule
-import ./src/statement { Basis }
+import ./src/statement { Basis, are_bases_for, prevents_statement, settles }
 
 pub type HourlyReduction = line.HourlyReduction
 pub type Line = line.Line
@@ -26,42 +26,21 @@ pub type Statement = statement.Statement
 pub fn settle(meter: Meter, calendar: Calendar, events: [PricedEvent]) -> Statement fails Refusal
     uses nothing {
   claim if succeeds { result.cap is :capped }
-  claim if bases_for(meter, calendar, events) returns bases {
-    if statement.is_too_large(meter, bases) {
-      fails :too_large
-    } else {
-      succeeds and statement.are_lines_for(result.lines, meter, bases)
-    }
+  claim if succeeds { settles(result, meter, calendar, events, bases_for) }
+  claim if fails refusal {
+    prevents_statement(refusal, meter, calendar, events, bases_for)
   }
-
-  claim if fails :events_overlap(date, hour) { schedule.is_first_shared_hour(events, date, hour) }
-  claim if schedule.have_overlap(events) { fails :events_overlap(_, _) }
 
   statement.settle(meter, :capped, bases_for(meter, calendar, events))
 }
 
-// Returns each different event in order, with a baseline that allows for the whole season.
-// proved.stet names this, to compare the statements for two meters.
+// The prover can't tell that two calls are the same if they pass a function. So this one has a
+// name, which the claims above and proved.stet use.
 internal fn bases_for(meter: Meter, calendar: Calendar, events: [PricedEvent]) -> List<Basis>
     fails Refusal {
-  claim succeeds == schedule.in_order(events) succeeds
-  claim if succeeds
-      and schedule.in_order(events) returns ordered
-      and schedule.listed_in(calendar, ordered) returns listed {
-    result.size == ordered.size and every i, basis in result {
-      basis.priced == ordered[i] and match basis.baseline {
-        :found(found) => baseline.capped(meter, listed, basis.priced.event) == found
-        :refused(problem) => baseline.capped(meter, listed, basis.priced.event) fails problem
-      }
-    }
+  claim if succeeds {
+    are_bases_for(result, meter, calendar, events, baseline.capped)
   }
 
-  ordered = schedule.in_order(events)
-  listed = schedule.listed_in(calendar, ordered)
-  ordered.map(priced => Basis {
-    priced,
-    baseline: :found(baseline.capped(meter, listed, priced.event)) catch problem {
-      :refused(problem)
-    },
-  })
+  statement.find_bases(meter, calendar, events, baseline.capped)
 }

@@ -1,7 +1,9 @@
 // Settles a season against uncapped baselines, for programs that pay on that figure.
 //
-// This has to stay a module of its own, which no other imports. A ban on `baseline.uncapped` stops
-// any program that loads a use of it, whether or not that's called.
+// A ban on `baseline.uncapped` stops any program that loads a use of it, whether or not that's
+// called. So this has to stay a module of its own, which nothing that a capped program loads may
+// import. That's why `settle` is written out again here, and isn't an option of `season.settle`.
+// Its steps and the terms of its claims are shared, in src/statement.stet.
 
 pub module
 
@@ -11,8 +13,7 @@ must terminate
 
 import ./baseline { Calendar, Meter }
 import ./season { PricedEvent, Refusal, Statement }
-import ./src/schedule
-import ./src/statement { Basis }
+import ./src/statement { Basis, are_bases_for, prevents_statement, settles }
 
 // Does the same as `season.settle`, with the whole morning adjustment. The statement is marked as
 // uncapped even if the cap would have made no difference.
@@ -21,42 +22,21 @@ pub restricted fn settle(meter: Meter, calendar: Calendar, events: [PricedEvent]
   weakens "The morning adjustment has no cap, so a customer can raise their payment without limit by using more that morning."
 
   claim if succeeds { result.cap is :uncapped }
-  claim if bases_for(meter, calendar, events) returns bases {
-    if statement.is_too_large(meter, bases) {
-      fails :too_large
-    } else {
-      succeeds and statement.are_lines_for(result.lines, meter, bases)
-    }
+  claim if succeeds { settles(result, meter, calendar, events, bases_for) }
+  claim if fails refusal {
+    prevents_statement(refusal, meter, calendar, events, bases_for)
   }
-
-  claim if fails :events_overlap(date, hour) { schedule.is_first_shared_hour(events, date, hour) }
-  claim if schedule.have_overlap(events) { fails :events_overlap(_, _) }
 
   statement.settle(meter, :uncapped, bases_for(meter, calendar, events))
 }
 
-// Returns each different event in order, with a baseline that allows for the whole season.
-// proved.stet names this, to compare the statements for two meters.
+// The prover can't tell that two calls are the same if they pass a function. So this one has a
+// name, which the claims above and proved.stet use.
 internal fn bases_for(meter: Meter, calendar: Calendar, events: [PricedEvent]) -> List<Basis>
     fails Refusal {
-  claim succeeds == schedule.in_order(events) succeeds
-  claim if succeeds
-      and schedule.in_order(events) returns ordered
-      and schedule.listed_in(calendar, ordered) returns listed {
-    result.size == ordered.size and every i, basis in result {
-      basis.priced == ordered[i] and match basis.baseline {
-        :found(found) => baseline.uncapped(meter, listed, basis.priced.event) == found
-        :refused(problem) => baseline.uncapped(meter, listed, basis.priced.event) fails problem
-      }
-    }
+  claim if succeeds {
+    are_bases_for(result, meter, calendar, events, baseline.uncapped)
   }
 
-  ordered = schedule.in_order(events)
-  listed = schedule.listed_in(calendar, ordered)
-  ordered.map(priced => Basis {
-    priced,
-    baseline: :found(baseline.uncapped(meter, listed, priced.event)) catch problem {
-      :refused(problem)
-    },
-  })
+  statement.find_bases(meter, calendar, events, baseline.uncapped)
 }
