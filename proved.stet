@@ -5,7 +5,7 @@ must be proved
 
 import time { Date, epoch_day }
 import ./baseline {
-  Baseline, Calendar, Event, Hour, Hours, Meter, Problem, QuarterReading, Reading,
+  Baseline, Calendar, Cap, Event, Hour, Hours, Meter, Problem, QuarterReading, Reading,
 }
 import ./season { Line, PricedEvent, Statement }
 import ./src/line
@@ -34,23 +34,47 @@ pub proof fn using_less_never_pays_less(
     pays_at_least(second, first)
   }
 
+  season_pays_no_less(:capped, usual, cut, calendar, events)
+  season_pays_no_less(:uncapped, usual, cut, calendar, events)
+}
+
+// Returns the statement that has that mark, so that one lemma serves for both.
+spec fn statement_for(
+  cap: Cap,
+  meter: Meter,
+  calendar: Calendar,
+  events: [PricedEvent],
+) -> Statement? {
+  if cap is :capped and season.settle(meter, calendar, events) returns bill { return bill }
+  if cap is :uncapped and uncapped_season.settle(meter, calendar, events) returns bill {
+    return bill
+  }
+
+  none
+}
+
+proof fn season_pays_no_less(
+  cap: Cap,
+  usual: Meter,
+  cut: Meter,
+  calendar: Calendar,
+  events: [PricedEvent],
+) {
+  require keeps_readings(usual, cut), only_cuts_during(events, usual, cut)
+
+  claim if statement_for(cap, usual, calendar, events) is some(first)
+      and statement_for(cap, cut, calendar, events) is some(second) {
+    pays_at_least(second, first)
+  }
+
   if schedule.in_order(events) returns ordered
       and schedule.listed_in(calendar, ordered) returns listed {
-    prove every priced in ordered { agree_on_ordinary_use(usual, cut, listed, priced.event) }
-    if season.settle(usual, calendar, events) returns first
-        and season.settle(cut, calendar, events) returns second {
-      prove every i, before in first.lines { pays_line_at_least(second.lines[i], before) } by {
-        baseline_is_kept(usual, cut, listed, ordered[i].event)
-        only_ordinary_use_counts(usual, cut, listed, ordered[i].event)
-        if before.outcome is :paid(paid) {
-          prove second.lines[i].is_against(cut, paid.baseline)
-          line_pays_no_less(before, second.lines[i], usual, cut, paid.baseline)
-        }
-      }
+    prove every priced in ordered { agree_on_ordinary_use(usual, cut, listed, priced.event) } by {
+      cuts_are_not_ordinary_use(usual, cut, calendar, events, priced.event)
     }
 
-    if uncapped_season.settle(usual, calendar, events) returns first
-        and uncapped_season.settle(cut, calendar, events) returns second {
+    if statement_for(cap, usual, calendar, events) is some(first)
+        and statement_for(cap, cut, calendar, events) is some(second) {
       prove every i, before in first.lines { pays_line_at_least(second.lines[i], before) } by {
         baseline_is_kept(usual, cut, listed, ordered[i].event)
         only_ordinary_use_counts(usual, cut, listed, ordered[i].event)
@@ -60,6 +84,21 @@ pub proof fn using_less_never_pays_less(
         }
       }
     }
+  }
+}
+
+proof fn cuts_are_not_ordinary_use(
+  usual: Meter,
+  cut: Meter,
+  calendar: Calendar,
+  events: [PricedEvent],
+  event: Event,
+) {
+  require only_cuts_during(events, usual, cut)
+
+  claim if schedule.in_order(events) returns ordered
+      and schedule.listed_in(calendar, ordered) returns listed {
+    agree_on_ordinary_use(usual, cut, listed, event)
   }
 }
 
@@ -415,24 +454,58 @@ pub proof fn like_meters_pay_the_same(
     pay_the_same(first, second)
   }
 
-  if schedule.in_order(events) returns ordered
-      and schedule.listed_in(calendar, ordered) returns listed {
-    if season.bases_for(a, calendar, events) returns first
-        and season.bases_for(b, calendar, events) returns second {
-      prove every i in 0..first.size { are_alike(first[i], second[i]) } by {
-        like_meters_give_same_baselines(a, b, listed, ordered[i].event)
-      }
+  season_pays_the_same(:capped, a, b, calendar, events)
+  season_pays_the_same(:uncapped, a, b, calendar, events)
+}
 
-      like_bases_pay_the_same(a, b, first, second)
+// Returns what the season with that mark finds, so that one lemma serves for both.
+spec fn bases_for(
+  cap: Cap,
+  meter: Meter,
+  calendar: Calendar,
+  events: [PricedEvent],
+) -> List<Basis>? {
+  if cap is :capped and season.bases_for(meter, calendar, events) returns bases { return bases }
+  if cap is :uncapped and uncapped_season.bases_for(meter, calendar, events) returns bases {
+    return bases
+  }
+
+  none
+}
+
+proof fn season_pays_the_same(
+  cap: Cap,
+  a: Meter,
+  b: Meter,
+  calendar: Calendar,
+  events: [PricedEvent],
+) {
+  require a.is_like(b)
+
+  claim if bases_for(cap, a, calendar, events) is some(first)
+      and bases_for(cap, b, calendar, events) is some(second) {
+    pay_alike(a, b, first, second)
+  }
+
+  if schedule.in_order(events) returns ordered
+      and schedule.listed_in(calendar, ordered) returns listed
+      and bases_for(cap, a, calendar, events) is some(first)
+      and bases_for(cap, b, calendar, events) is some(second) {
+    prove every i in 0..first.size { are_alike(first[i], second[i]) } by {
+      like_meters_give_same_baselines(a, b, listed, ordered[i].event)
     }
 
-    if uncapped_season.bases_for(a, calendar, events) returns first
-        and uncapped_season.bases_for(b, calendar, events) returns second {
-      prove every i in 0..first.size { are_alike(first[i], second[i]) } by {
-        like_meters_give_same_baselines(a, b, listed, ordered[i].event)
-      }
+    like_bases_pay_the_same(a, b, first, second)
+  }
+}
 
-      like_bases_pay_the_same(a, b, first, second)
+// Either both statements are too large, or they pay the same.
+spec fn pay_alike(a: Meter, b: Meter, first: [Basis], second: [Basis]) -> Bool {
+  is_too_large(a, first) == is_too_large(b, second) and every one: Statement {
+    every other: Statement {
+      if are_lines_for(one.lines, a, first) and are_lines_for(other.lines, b, second) {
+        pay_the_same(one, other)
+      }
     }
   }
 }
@@ -462,8 +535,16 @@ proof fn like_bases_pay_the_same(a: Meter, b: Meter, first: [Basis], second: [Ba
   require a.is_like(b), first.size == second.size
   require every i in 0..first.size { are_alike(first[i], second[i]) }
 
-  claim is_too_large(a, first) == is_too_large(b, second)
-  claim every one: Statement {
+  claim pay_alike(a, b, first, second)
+
+  prove every i in 0..first.size { first[i].saving(a) == second[i].saving(b) } by {
+    if first[i].answer is :found(found) { same_saving(a, b, found) }
+  }
+
+  prove first.map(basis => basis.saving(a)) == second.map(basis => basis.saving(b))
+  prove first.map(basis => basis.payment(a)) == second.map(basis => basis.payment(b))
+
+  prove every one: Statement {
     every other: Statement {
       if are_lines_for(one.lines, a, first) and are_lines_for(other.lines, b, second) {
         pay_the_same(one, other)
@@ -475,13 +556,6 @@ proof fn like_bases_pay_the_same(a: Meter, b: Meter, first: [Basis], second: [Ba
       lines_add_up(other, b, second)
     }
   }
-
-  prove every i in 0..first.size { first[i].saving(a) == second[i].saving(b) } by {
-    if first[i].answer is :found(found) { same_saving(a, b, found) }
-  }
-
-  prove first.map(basis => basis.saving(a)) == second.map(basis => basis.saving(b))
-  prove first.map(basis => basis.payment(a)) == second.map(basis => basis.payment(b))
 }
 
 proof fn lines_add_up(bill: Statement, meter: Meter, bases: [Basis]) {
