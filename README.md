@@ -265,7 +265,7 @@ Put each block's own `may` lines under its ban. A path is a folder or a program'
 - **Code in tests,** and a subfolder that has a package.stet of its own, which is another project.
 
 ## What's proved
-These hold for every input, given that Stet's standard library does what it claims. Some of its claims are assumed, and not proved. The rules that compare two meters are in proved.stet.
+These hold for every input, given that Stet's standard library does what it claims. Some of its claims are assumed, and not proved. The rules that compare two meters are in proofs/, and proved.stet says where to find each.
 
 Of a baseline:
 - The ten days are the most recent weekdays before the event that are neither holidays nor event days in your calendar.
