@@ -11,6 +11,7 @@ import time { Date }
 import ./src/adjustment
 import ./src/average
 import ./src/calendar as calendars
+import ./src/hours
 import ./src/meter as meters
 import ./src/problem
 import ./src/ranking
@@ -19,8 +20,8 @@ import ./src/ranking
 claim never uses adjustment.scale except [uncapped, adjustment.adjust_within_cap]
 
 pub type Calendar = calendars.Calendar
-pub type Hour = meters.Hour
-pub type Hours = meters.Hours
+pub type Hour = hours.Hour
+pub type Hours = hours.Hours
 pub type Meter = meters.Meter
 pub type Minute = meters.Minute
 pub type MorningTotals = adjustment.MorningTotals

@@ -1,6 +1,7 @@
 // Scales a baseline by how the event morning compared with the five chosen mornings.
 import time { Date }
-import ./meter { Hours, Meter, WattHours, max_watt_hours }
+import ./hours { Hours }
+import ./meter { Meter, WattHours, max_watt_hours }
 import ./problem { Problem }
 import ./rounding { divide_half_up, rounds_half_up }
 

@@ -1,6 +1,7 @@
 // Averages the five chosen days into the unadjusted baseline.
 import time { Date }
-import ./meter { Hour, Meter, WattHours }
+import ./hours { Hour }
+import ./meter { Meter, WattHours }
 import ./rounding { divide_half_up, rounds_half_up }
 
 pub fn average_at(meter: Meter, days: [Date], hour: Hour) -> WattHours {

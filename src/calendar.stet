@@ -1,6 +1,6 @@
 // Finds the ten days that a baseline is drawn from, and any event that overlaps its morning.
 import time { Date, epoch_day }
-import ./meter { Hour, Hours }
+import ./hours { Hour, Hours }
 import ./problem { Problem }
 
 const eligible_day_count = 10

@@ -2,7 +2,8 @@ import time { Date }
 import ../baseline { Event }
 import ../season
 import ./calendar { Calendar, PastEvent }
-import ./meter { Hour, Hours, Meter, Reading }
+import ./hours { Hour, Hours }
+import ./meter { Meter, Reading }
 import ./schedule { PricedEvent }
 
 pub const empty_calendar = Calendar { holidays: Set(), past_events: [] }

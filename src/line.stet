@@ -1,6 +1,7 @@
 // Settles one event of a season, by pricing what was saved against its baseline.
 import ../baseline { Baseline, Cap, Event }
-import ./meter { Hour, Meter, WattHours }
+import ./hours { Hour }
+import ./meter { Meter, WattHours }
 import ./problem { Problem }
 import ./refusal { Refusal }
 import ./rounding { divide_half_up, rounds_half_up }

@@ -1,5 +1,6 @@
 import ./helpers { empty_calendar, july, priced_event, readings_from, steady_readings }
-import ./meter { Hours, max_watt_hours }
+import ./hours { Hours }
+import ./meter { max_watt_hours }
 
 const afternoon = priced_event(july(22), 14, 17).event
 

@@ -1,5 +1,5 @@
 import time { Date }
-import ./meter { Hour }
+import ./hours { Hour }
 
 // Why a baseline couldn't be computed.
 pub type Problem =

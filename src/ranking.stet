@@ -1,7 +1,8 @@
 // Chooses the five days that are averaged.
 import time { Date, epoch_day }
 import ./calendar { is_newest_first }
-import ./meter { Hours, Meter }
+import ./hours { Hours }
+import ./meter { Meter }
 
 const chosen_day_count = 5
 

@@ -1,5 +1,5 @@
 import time { Date }
-import ./meter { Hour }
+import ./hours { Hour }
 
 // Why a whole statement couldn't be made. A `Problem` only holds one of its lines.
 pub type Refusal =

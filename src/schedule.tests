@@ -1,5 +1,5 @@
 import ./helpers { date, july, past_event, priced_event }
-import ./meter { Hours }
+import ./hours { Hours }
 
 test "events are ordered by date and then by start, and a repeat counts once" {
   early = priced_event(july(22), 14, 16)

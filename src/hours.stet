@@ -1,0 +1,7 @@
+// The hours of a day, one at a time or in a run.
+
+// An hour of the customer's local day, named by when it starts. So 14 runs from 14:00 to 15:00.
+pub type Hour = Int where 0 <= it <= 23
+
+// The hours of a day from `start` up to `end`, which isn't included.
+pub data Hours { start: Hour, end: Int } where start < end <= 24
