@@ -1,6 +1,6 @@
 // Settles one event of a season, by pricing what was saved against its baseline.
 import ../baseline { Baseline, Cap, Event }
-import ./hours { Hour }
+import ./hours { Hour, clock_time }
 import ./meter { Meter, WattHours }
 import ./problem { Problem }
 import ./refusal { Refusal }
@@ -43,7 +43,7 @@ pub type Line {
 
 pub Line is Shown {
   fn text(self) -> Text {
-    window = "{@event.window.start.zero_pad(2)}:00-{@event.window.end.zero_pad(2)}:00"
+    window = "{clock_time(@event.window.start)}-{clock_time(@event.window.end)}"
     outcome = match @outcome {
       :paid(paid) => "{paid.saving} Wh at {@price} c/kWh, {paid.payment} c"
       :held(problem) => "held, {problem}"

@@ -1,5 +1,5 @@
 import time { Date }
-import ./hours { Hour }
+import ./hours { Hour, clock_time }
 
 // Why a baseline couldn't be computed.
 pub type Problem =
@@ -15,11 +15,10 @@ Problem is Shown {
   fn text(self) -> Text {
     match self {
       :morning_overlaps_event(date, hour) =>
-        "the morning overlaps another event on {date} at {hour.zero_pad(2)}:00"
+        "the morning overlaps another event on {date} at {clock_time(hour)}"
       :too_few_eligible_days => "there aren't ten eligible days before the event"
-      :missing_reading(date, hour) => "there's no reading for {date} at {hour.zero_pad(2)}:00"
-      :conflicting_readings(date, hour) =>
-        "the readings for {date} at {hour.zero_pad(2)}:00 disagree"
+      :missing_reading(date, hour) => "there's no reading for {date} at {clock_time(hour)}"
+      :conflicting_readings(date, hour) => "the readings for {date} at {clock_time(hour)} disagree"
       :no_morning_ratio =>
         "the five chosen mornings used nothing, so there's no uncapped adjustment"
       :too_large => "the uncapped baseline is too large for an Int"

@@ -1,5 +1,5 @@
 import time { Date }
-import ./hours { Hour }
+import ./hours { Hour, clock_time }
 
 // Why a whole statement couldn't be made. A `Problem` only holds one of its lines.
 pub type Refusal =
@@ -9,7 +9,7 @@ pub type Refusal =
 Refusal is Shown {
   fn text(self) -> Text {
     match self {
-      :events_overlap(date, hour) => "two events overlap on {date} at {hour.zero_pad(2)}:00"
+      :events_overlap(date, hour) => "two events overlap on {date} at {clock_time(hour)}"
       :too_large => "the statement is too large"
     }
   }
