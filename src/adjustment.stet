@@ -1,5 +1,6 @@
 // Scales a baseline by how the event morning compared with the five chosen mornings.
 import time { Date }
+import ./day_counts { chosen_day_count }
 import ./hours { Hours }
 import ./meter { Meter, WattHours, max_watt_hours }
 import ./problem { Problem }
@@ -70,7 +71,7 @@ fn scale(unadjusted: WattHours, mornings: MorningTotals) -> i128? {
     return if mornings.event_day == 0 { i128(unadjusted) } else { none }
   }
 
-  divide_half_up(i128(unadjusted) * (5 * mornings.event_day), mornings.chosen_days)
+  divide_half_up(i128(unadjusted) * (chosen_day_count * mornings.event_day), mornings.chosen_days)
 }
 
 // The claims are written in terms of these definitions, which are never compiled.

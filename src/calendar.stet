@@ -1,9 +1,9 @@
 // Finds the ten days that a baseline is drawn from, and any event that overlaps its morning.
 import time { Date, epoch_day }
+import ./day_counts { eligible_day_count }
 import ./hours { Hour, Hours }
 import ./problem { Problem }
 
-const eligible_day_count = 10
 const friday = 5
 const first_day_number = -719_528  // This is 0000-01-01.
 

@@ -1,12 +1,13 @@
 // Holds one customer's use by the hour, and refuses to guess at an hour that's missing or in doubt.
 import time { Date }
+import ./day_counts { chosen_day_count }
 import ./hours { Hour, Hours }
 import ./problem { Problem }
 
 part quarters
 
-// This is the most for which five whole days of readings still add up within an Int.
-pub const max_watt_hours = Int.max_value() / (5 * 24)
+// This is the most for which all the readings of the chosen days still add up within an Int.
+pub const max_watt_hours = Int.max_value() / (chosen_day_count * 24)
 
 pub type WattHours = Int where 0 <= it <= max_watt_hours
 

@@ -1,10 +1,9 @@
 // Chooses the five days that are averaged.
 import time { Date, epoch_day }
 import ./calendar { is_newest_first }
+import ./day_counts { chosen_day_count }
 import ./hours { Hours }
 import ./meter { Meter }
-
-const chosen_day_count = 5
 
 data DayTotal { date: Date, total: Int }
 
