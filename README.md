@@ -1,151 +1,14 @@
 # baseline
-A Stet package that computes what a customer would have used during a peak event. It takes the ten most recent weekdays that are neither holidays nor earlier event days, and averages the five with the highest use over the event window. It then scales that by how the event morning compared with those five mornings, by at most twenty percent. It also settles a whole season of events, with a statement of what each one saved and is paid.
-
-## Using it
-Add it to your program, under a scope of your choice:
-
-    stet add PATH/TO/THIS/FOLDER acme/baseline
-
-```stet
-import acme/baseline { Calendar, Event, Hours, Meter, PastEvent, Reading }
-import time { Date }
-
-fn july(day: Int) -> Date { Date.of(2026, 7, day) else panic("July has that day") }
-
-fn main() {
-  var readings: List<Reading> = [Reading { date: july(22), hour: 10, watt_hours: 1500 }]
-  for date in july(1).through(july(21)) {
-    readings.push(Reading { date, hour: 10, watt_hours: 1000 })
-    readings.push(Reading { date, hour: 14, watt_hours: 2000 })
-  }
-
-  calendar = Calendar {
-    holidays: Set.of([july(20)]),
-    past_events: [PastEvent { date: july(15), window: Hours { start: 14, end: 17 } }],
-  }
-
-  event = Event {
-    date: july(22),
-    morning: Hours { start: 10, end: 11 },
-    window: Hours { start: 14, end: 15 },
-  }
-
-  result = baseline.capped(Meter.of(readings), calendar, event)
-  for row in result.hours {
-    // This prints "14:00 2000 Wh, capped 2400 Wh".
-    Console.print("{row.hour}:00 {row.unadjusted} Wh, {result.cap} {row.adjusted} Wh")
-  }
-}
-```
-demo/main.stet is a fuller program, which takes its readings from CSV. To read CSV or JSON yourself, see "Reading hourly data".
-
-| Call | What it does |
-|-|-|
-| `Meter.of(readings)` | Holds one customer's hourly readings, given in any order. One meter serves any number of events. |
-| `Meter.of_quarter_hours(readings)` | Does the same with quarter-hour readings. See below. |
-| `capped(meter, calendar, event)` | Returns the `Baseline` for each hour of the event window. |
-| `uncapped(meter, calendar, event)` | Does the same with no cap on the adjustment. See below. |
-| `calendar.eligible_days(date)` | Returns the ten days, so that you know which readings to fetch. |
-| `meter.reading(date, hour)`, `meter.total(date, hours)` | Return what was used in an hour, or over several. |
-
-A `Baseline` also has the ten days, the five that were chosen and the morning totals, so that a customer can check the figures. Its rows are plain data, so your program can change a copy of one, including its mark.
-
-Dates and hours are the customer's local ones. Hour 14 runs from 14:00 to 15:00, and `Hours` doesn't include its `end`. The morning and the window each have at least one hour. The morning has to end by the time the window starts, and the window by midnight. An hourly reading is a whole number of watt-hours, from 0 to about 7.6 × 10^16, which is the most for which five days' total fits in an Int. Building a value that breaks one of these rules panics, so test outside data first, as with `WattHours.of(n)`, or decode it into these types as shown below.
-
-The calendar lists each event with its date and its window, in any order, and may have several for one date. An earlier day with any event on it is skipped whole. If an hour of the morning is in the window of an event that's listed for the same date, the baseline is refused, and you have to choose another morning. One that ends as that window starts, or starts as it ends, is accepted. You can keep one calendar for the whole season, since it makes no difference if you list the event that's being settled, one that starts later, or the same one twice.
-
-**An event that's missing from the calendar can't be allowed for.** Its hours count as ordinary use, so a customer who cut power for it may get a lower baseline, with no warning.
-
-A baseline needs the window's readings on all ten days, and the morning's on the five chosen days and the event day. Gaps and conflicts in other hours don't matter. A call can fail with one of these cases of `Problem`:
-
-| Problem | Why |
-|-|-|
-| `morning_overlaps_event(date, hour)` | The morning overlaps a listed event, and this is the earliest hour that does. It comes ahead of any other problem, whatever the readings. |
-| `missing_reading(date, hour)` | A reading that's needed wasn't given. With quarter-hour readings, one or more of the hour's four wasn't. |
-| `conflicting_readings(date, hour)` | It was given more than once, with different values. |
-| `too_few_eligible_days` | The ten days would reach back past the year 0. |
-| `no_morning_ratio` | Uncapped only: the event morning used power, and the five chosen mornings used none. |
-| `too_large` | Uncapped only: a figure doesn't fit in an Int. |
-
-NOTES.md says how ties, idle mornings and rounding at the cap are settled.
-
-## Reading hourly data
-**Refuse hourly data that has any column or field besides the date, the hour and the watt-hours.** `csv.decode` and `json.decode` skip the ones that they don't know, so they'd take quarter-hour data for hourly. Check a CSV's header first, as the demo does, and read JSON with `json.decode_strict`:
-
-```stet
-import acme/baseline { Hour, Reading, WattHours }
-import csv
-import json { Json }
-import time { Date }
-
-data Row { date: Date, hour: Hour, watt_hours: WattHours }
-Row is csv.Csv
-Row is Json
-
-fn read_hourly(text: Str) -> List<Reading> {
-  var header = csv.reader(text, ',')
-  known = csv.column_names<Row>()
-  if header.next() and header.row.first_where(name => not known.has(name)) is some(column) {
-    fail csv.RecordError { column, line: header.line, message: "isn't a column of hourly data" }
-  }
-
-  rows = csv.decode<Row>(text, ',')
-  rows.map(row => Reading { date: row.date, hour: row.hour, watt_hours: row.watt_hours })
-}
-
-fn read_hourly_json(text: Str) -> Reading {
-  row = json.decode_strict<Row>(text)
-  Reading { date: row.date, hour: row.hour, watt_hours: row.watt_hours }
-}
-
-fn main() {
-  // This prints "minute: isn't a column of hourly data, on line 1".
-  file = "date,hour,minute,watt_hours\n2026-07-22,14,15,250\n"
-  Console.print("{read_hourly(file).size} readings" catch problem { "{problem}" })
-
-  // This prints "refused at minute".
-  object = `{"date":"2026-07-22","hour":14,"minute":15,"watt_hours":250}`
-  Console.print("{read_hourly_json(object)}" catch problem { "refused at {problem.path}" })
-}
-```
-
-A JSON error names the field in its `path`, and not in its text. For an array of readings, decode a `List<Row>` in the same way.
-
-**Once you've dropped the minute, the package can't tell quarters from repeats.** Equal hourly readings count once, so four quarters of 250 Wh become an hour of 250 Wh, and are paid a quarter of what's due with no warning. Pass data that has minutes as quarter-hour readings.
-
-## Passing quarter-hour readings
-If a meter reports every fifteen minutes, pass its readings as they come to `Meter.of_quarter_hours`. It adds them up into hours, and the meter serves wherever an hourly one does.
-
-```stet
-import acme/baseline { Meter, QuarterReading }
-import time { Date }
-
-fn main() {
-  date = Date.of(2026, 7, 22) else panic("July has that day")
-  meter = Meter.of_quarter_hours([
-    QuarterReading { date, hour: 14, minute: 0, watt_hours: 100 },
-    QuarterReading { date, hour: 14, minute: 15, watt_hours: 200 },
-    QuarterReading { date, hour: 14, minute: 30, watt_hours: 0 },
-    QuarterReading { date, hour: 14, minute: 45, watt_hours: 101 },
-    QuarterReading { date, hour: 15, minute: 0, watt_hours: 250 },
-  ])
-
-  // This prints "401 Wh".
-  // This prints "there's no reading for 2026-07-22 at 15:00".
-  for hour in 14..16 {
-    Console.print("{meter.reading(date, hour)} Wh" catch problem { "{problem}" })
-  }
-}
-```
-
-- A reading has the hour and the minute at which it starts. The minute is 0, 15, 30 or 45, and the watt-hours are from 0 to 19,215,358,410,114,116. Building one with any other value panics, so test outside data first, with `Minute.of(n)` and `QuarterWattHours.of(n)`, or decode it into these types.
-- **An hour needs all four of its quarters.** With fewer it's missing, as hour 15 is above, since a lost reading would otherwise be paid for as a saving. Pass a quarter in which nothing was used as 0 Wh.
-- The readings may be in any order, and one that's given twice, alike in every way, counts once. Two different readings for one quarter put its hour in conflict.
-- Mornings, windows, figures and problems are still by the whole hour, so a problem names the hour and not the quarter.
-- A meter is made from one kind of reading, and never from both.
+This Stet package is for teams who write settlement software for a utility that pays businesses to cut power during peak events. You give it a customer's meter readings and the season's events. It works out each event's *baseline*, which is what the customer would have used anyway, and returns a statement of what they saved and are paid.
 
 ## Settling a season
-`season.settle` takes one customer's meter, the calendar and the season's events, each with its price in whole cents per kilowatt-hour. It returns a capped `Statement`.
+Make a program, and add the package to it under a scope of your choice:
+
+    stet new billing tool empty
+    cd billing
+    stet add PATH/TO/THIS/FOLDER acme/baseline
+
+Save this as src/main.stet, and run it with `stet run`.
 
 ```stet
 import acme/baseline { Calendar, Event, Hours, Meter, Reading }
@@ -187,35 +50,152 @@ fn main() {
 }
 ```
 
+Each event has a *window*, in which the customer is asked to cut power, an earlier *morning*, and a price in cents per kilowatt-hour. It's settled in five steps:
+
+1. The package takes the ten most recent weekdays before the event that are neither holidays nor event days.
+2. It chooses the five with the highest use over the window, and averages them for each hour. That's the unadjusted baseline.
+3. It scales that by the event morning's use over the average of the five chosen mornings. This adjustment is *capped*, so the result stays between 80% and 120% of the unadjusted figure.
+4. It takes each hour's actual use from its baseline. The saving is the sum of those reductions, or zero if that's negative.
+5. It multiplies the saving by the price, and rounds half up to a whole cent.
+
+NOTES.md says how ties, the rounding of a baseline and clock changes are settled.
+
+## What you pass in
+Dates and hours are the customer's local ones. Hour 14 runs from 14:00 to 15:00, and `Hours` doesn't include its `end`. Building a value that breaks one of these rules panics, so test outside data first, as with `WattHours.of(n)`, or decode it into these types.
+
+| Type | Its rule |
+|-|-|
+| `Hour` | It's from 0 to 23. |
+| `Hours` | It has at least one hour, and ends by midnight. |
+| `Event` | Its morning ends by the time that its window starts. Its date may be a weekend or a holiday. |
+| `Price` | It's a whole number, and may be zero but not negative. |
+| `WattHours` | It's a whole number from 0, even if a site exports power, to about 7.6 × 10^16. That's the most for which five days' total fits in an Int. |
+| `QuarterWattHours` | It's a whole number from 0 to 19,215,358,410,114,116. |
+| `Minute` | It's 0, 15, 30 or 45. |
+
+Readings and events may be in any order, and one that's given twice, alike in every way, counts once. A meter serves any number of events, and is made from hourly readings or quarter-hour ones, but never both.
+
+The calendar lists the holidays, and other events with their dates and windows. A date may have several events, and an earlier day that has any is skipped whole. The season's own events count as listed, even if they can't be settled, and one that's only in the calendar gets no line in the statement. You can keep one calendar for the whole season, since it makes no difference if you list the event that's being settled, or one that starts later.
+
+### Reading hourly data
+**Refuse hourly data that has any column or field besides the date, the hour and the watt-hours.** `csv.decode` and `json.decode` skip the ones that they don't know, and once the minute is dropped, the package can't tell quarters from repeats. Four quarters of 250 Wh then become an hour of 250 Wh, and are paid a quarter of what's due with no warning. So check a CSV's header first, and read JSON with `json.decode_strict`:
+
+```stet
+import acme/baseline { Hour, Reading, WattHours }
+import csv
+import json { Json }
+import time { Date }
+
+data Row { date: Date, hour: Hour, watt_hours: WattHours }
+Row is csv.Csv
+Row is Json
+
+fn read_hourly(text: Str) -> List<Reading> {
+  var header = csv.reader(text, ',')
+  known = csv.column_names<Row>()
+  if header.next() and header.row.first_where(name => not known.has(name)) is some(column) {
+    fail csv.RecordError { column, line: header.line, message: "isn't a column of hourly data" }
+  }
+
+  rows = csv.decode<Row>(text, ',')
+  rows.map(row => Reading { date: row.date, hour: row.hour, watt_hours: row.watt_hours })
+}
+
+fn read_hourly_json(text: Str) -> Reading {
+  row = json.decode_strict<Row>(text)
+  Reading { date: row.date, hour: row.hour, watt_hours: row.watt_hours }
+}
+
+fn main() {
+  // This prints "minute: isn't a column of hourly data, on line 1".
+  file = "date,hour,minute,watt_hours\n2026-07-22,14,15,250\n"
+  Console.print("{read_hourly(file).size} readings" catch problem { "{problem}" })
+
+  // This prints "refused at minute".
+  object = `{"date":"2026-07-22","hour":14,"minute":15,"watt_hours":250}`
+  Console.print("{read_hourly_json(object)}" catch problem { "refused at {problem.path}" })
+}
+```
+
+A JSON error names the field in its `path`, and not in its text. For an array of readings, decode a `List<Row>` in the same way.
+
+### Passing quarter-hour readings
+If your data has minutes, pass it to `Meter.of_quarter_hours`, which adds it up into hours. Each reading has the hour and the minute at which it starts.
+
+```stet
+import acme/baseline { Meter, QuarterReading }
+import time { Date }
+
+fn main() {
+  date = Date.of(2026, 7, 22) else panic("July has that day")
+  meter = Meter.of_quarter_hours([
+    QuarterReading { date, hour: 14, minute: 0, watt_hours: 100 },
+    QuarterReading { date, hour: 14, minute: 15, watt_hours: 200 },
+    QuarterReading { date, hour: 14, minute: 30, watt_hours: 0 },
+    QuarterReading { date, hour: 14, minute: 45, watt_hours: 101 },
+    QuarterReading { date, hour: 15, minute: 0, watt_hours: 250 },
+  ])
+
+  // This prints "401 Wh".
+  // This prints "there's no reading for 2026-07-22 at 15:00".
+  for hour in 14..16 {
+    Console.print("{meter.reading(date, hour)} Wh" catch problem { "{problem}" })
+  }
+}
+```
+
+**An hour needs all four of its quarters,** or else it's missing, since a lost reading would otherwise be paid for as a saving. So pass a quarter in which nothing was used as 0 Wh. Two different readings for one quarter put its hour in conflict, even if another quarter is missing. Everything else is still by the whole hour, so a problem doesn't name the quarter.
+
+## What you get back
+A statement has a line for each event, ordered by date and then by the window's start. Each line is either paid or *held*, and one that's held doesn't stop the others. Every `cap` below is a mark, which is `:capped` or `:uncapped`.
+
 | Type | What it has |
 |-|-|
-| `Statement` | `cap`, `lines`, `total_saving`, `total_payment` and `held_count`. The totals are those of the paid lines. |
-| `Line` | `cap`, `event`, `price`, and an `outcome`, which is `:paid(Paid)` or `:held(Problem)`. |
-| `Paid` | `baseline`, `hours`, `saving` in watt-hours and `payment` in cents. |
-| `HourlyReduction` | `cap`, `hour`, the `adjusted` baseline, the `actual` use and the `reduction`, which is the first less the second and may be negative. |
+| `Statement` | It has `cap`, `lines` and `held_count`, with the paid lines' `total_saving` and `total_payment`. |
+| `Line` | It has `cap`, `event`, `price`, and an `outcome`, which is `:paid(Paid)` or `:held(Problem)`. |
+| `Paid` | It has the `baseline`, its `hours`, the `saving` in watt-hours and the `payment` in cents. |
+| `HourlyReduction` | This is one of a `Paid`'s hours. It has `cap`, `hour`, the `adjusted` baseline, the `actual` use and the `reduction`, which may be negative. |
+| `Baseline` | It has `cap`, `event` and its `hours`. So that a customer can check those, it also has the ten `eligible_days`, the five `chosen_days` and the totals of the `mornings`. |
+| `HourlyBaseline` | This is one of a `Baseline`'s hours. It has `cap`, `hour`, and the `unadjusted` and `adjusted` figures. |
 
-Your program can read all of these, and print a statement, a line or an hour. Only an hour is plain data, which you can encode or change a copy of. Save a statement or a line as its text.
+You can read all of these, and print a statement, a line or an hour. Only the hours are plain data, which you can encode, or change a copy of, including its mark. Save a statement or a line as its text.
 
-- The events may be in any order, and one that's given twice, alike in every way, counts once. The lines are ordered by date, and then by the window's start.
-- Every event of the season counts as listed in the calendar, even if its line is held. One that's only in the calendar gets no line.
-- A saving is the sum of the line's reductions, or zero if that's negative. Its payment is rounded half up to a whole cent, once for each event. A price may be zero, but not negative.
-- A line is held if its baseline is refused, or else over the earliest hour of its window whose reading is missing or in conflict. The other events are still settled.
+A baseline needs the window's readings on all ten days, and the morning's on the five chosen days and the event day. Gaps and conflicts in other hours don't matter to it. A line is held if its baseline is refused, or else over the earliest hour of its own window that's missing or in conflict.
 
-The whole call can fail with one of these cases of `Refusal`:
-
-| Refusal | Why |
+| `Problem` | Why the line is held |
 |-|-|
-| `events_overlap(date, hour)` | The windows of two different events share an hour, and this is the earliest. Events that differ only in price or morning are different. It comes first, whatever the readings. |
+| `morning_overlaps_event(date, hour)` | The morning overlaps the window of an event that's listed for that date, and this is the earliest hour that does. It comes ahead of any other problem. Choose another morning, which may end as that window starts, or start as it ends. |
+| `missing_reading(date, hour)` | A reading that's needed wasn't given. |
+| `conflicting_readings(date, hour)` | It was given more than once, with different values. |
+| `too_few_eligible_days` | The ten days would reach back past the year 0. |
+| `no_morning_ratio` | The baseline is uncapped, and the event morning used power, but the five chosen mornings used none. |
+| `too_large` | The baseline is uncapped, and a figure doesn't fit in an Int. |
+
+| `Refusal` | Why `settle` fails, with no statement |
+|-|-|
+| `events_overlap(date, hour)` | The windows of two of the season's events share an hour, and this is the earliest. Events that differ only in price or morning count as two. It comes first, whatever the readings. |
 | `too_large` | A saving, a payment or a total doesn't fit in an Int. |
 
-Each event's baseline reads the whole list of events, so the time grows with the square of their number. A thousand take about 40 ms, and 20,000 about 15 s.
+### Getting one baseline
+`baseline.capped(meter, calendar, event)` returns one event's `Baseline`, or fails with its `Problem`. demo/main.stet does that with readings from a CSV file. `calendar.eligible_days(date)` returns the ten days, so that you know which readings to fetch, and `meter.reading(date, hour)` and `meter.total(date, hours)` return what was used.
+
+## Limits
+- **An event that's missing from the calendar can't be allowed for.** Its hours count as ordinary use, so a customer who cut power for it may get a lower baseline, with no warning. Nor can the package tell that a reading is in the wrong time zone.
+- **Two separate statements can each pay for the same hour.**
+- **A weekend event can pay a site that cut nothing,** since its ten days are still weekdays. If the site uses 1,000 Wh an hour on weekdays and 100 Wh at weekends, its capped baseline is 800 Wh. An uncapped one follows the quiet morning, and pays nothing.
+- **One watt-hour on an idle morning earns the whole 20%.** If the five chosen mornings and the event morning all used nothing, the baseline isn't adjusted. If the event morning used anything at all, the capped baseline is 120%, and an uncapped line is held.
+- **A window that's split in two can pay a site that cut nothing,** since each half chooses its own five days. You have to split a window if its price changes partway.
+- **A site that shuts down before its morning is paid nothing uncapped,** since its baseline is scaled to zero. Its capped baseline is 80%.
+- **An event's window can't start at midnight, or run past it,** since its morning has to be earlier on the same date.
+- **A quarter-hour meter can hold a line that an hourly one would pay.** That happens if an hour that's needed lost one quarter, or is repeated as the clocks go back and its quarters differ, even with equal totals.
+- **The time grows with the square of the number of events,** since each baseline reads the whole list. A thousand take about 40 ms, and 20,000 about 15 s.
 
 ## The uncapped figure, and banning it
-With no cap, a customer can raise their baseline without limit by using more on the event morning. So `uncapped` is an opt-out, and `cap` is always `:uncapped`, both on its result and on each row of `hours`. So a row that you print or save keeps its mark.
-
-To get an uncapped statement, import acme/baseline/uncapped_season, and call its `settle` in place of `season.settle`. Stet also asks you to grant the package that opt-out, by this line below its entry in your package.stet. The grant doesn't lift a ban.
+Some programs pay on the whole morning adjustment. For those, call `baseline.uncapped` in place of `baseline.capped`, or import acme/baseline/uncapped_season and call its `settle`. The result is marked as uncapped, down to each hour that you might print or save. For the statement, Stet asks you to grant the package this line, below its entry in your package.stet:
 
     may use baseline.uncapped
+
+With no cap, a customer can raise their baseline without limit by using more on the event morning. So Stet counts both calls as *opt-outs*, which your team can ban. The grant doesn't lift a ban.
 
 ### The ban
 In your package.stet, **replace the line that begins with `limits`** by the lines below, and keep the `may` lines that were under it. If there's no such line, add these at the end. If there are several, your programs have different limits, so follow the section on that instead.
@@ -228,7 +208,7 @@ In your package.stet, **replace the line that begins with `limits`** by the line
 
 **Keep both `nobody` lines.** The first bans the copy that you added, even from a package that you trust. Write your own scope in place of `acme`, and leave that line out only if you haven't added this package yourself. The second bans any copy that comes with another package, whatever its scope, so you don't have to know that it's there. The first by itself doesn't stop those.
 
-The ban goes by the modules that are imported, and not by what's called. So if another package offers both figures from one module, that whole module is refused.
+The ban goes by the modules that are imported, and not by what's called. So if another package offers both figures from one module, that whole module is refused, even for a capped call.
 
 ### Allowing an unrelated opt-out
 The second line also refuses opt-outs that have nothing to do with baselines, from Stet's libraries or any package. To allow one, keep the ban, and add a line to the same block that names the opt-out and the modules that may use it:
@@ -259,64 +239,38 @@ Stet refuses a program or a library that two blocks cover, so you can't add a na
 Put each block's own `may` lines under its ban. A path is a folder or a program's main file, so keep each library in a folder. **Whatever is outside those paths then has no ban,** and nothing warns you. So give each new program or library a block with the ban, or put it in a folder that has one. A block that `stet new` or `stet needs --fix` writes for you doesn't have it.
 
 ### What no ban reaches
-- **Source files that were pasted in.** If this package's files are among your own, or among another package's own, calling them isn't an opt-out. A package that does so still has to ask you for a grant that names `uncapped`, so refuse that. Nothing that's capped needs one.
-- **A copy that's used by code that you've marked `trusted`** in package.stet, unless it's the one that the first line names. Stet doesn't count a trusted package's or folder's opt-outs, and it needs no grants.
-- **A copy that's been changed to have no opt-out,** or code that does its own arithmetic on the readings or the morning totals.
-- **Code in tests,** and a subfolder that has a package.stet of its own, which is another project.
+- **It can't see source files that were pasted in.** If this package's files are among your own, or among another package's own, calling them isn't an opt-out. A package that does so still has to ask you for a grant that names `uncapped`, so refuse that. Nothing that's capped needs one.
+- **It can't see a copy that's used by code that you've marked `trusted`** in package.stet, unless it's the one that the first line names. Stet doesn't count a trusted package's or folder's opt-outs, and it needs no grants.
+- **It doesn't stop a copy that's been changed to have no opt-out,** or code that does its own arithmetic on the readings or the morning totals.
+- **It doesn't cover code in tests,** or a subfolder that has a package.stet of its own, which is another project.
 
 ## What's proved
-These hold for every input, given that Stet's standard library does what it claims. Some of its claims are assumed, and not proved. The rules that compare two meters are in proofs/, and proved.stet says where to find each.
+These hold for every input, given that Stet's standard library does what it claims. Some of its claims are assumed, and not proved. The top of proved.stet says where to find each proof.
 
-Of a baseline:
-- The ten days are the most recent weekdays before the event that are neither holidays nor event days in your calendar.
-- The five chosen days are those of the ten with the highest use over the window, and a tie goes to the more recent.
-- There's a figure for each hour of the window, and neither the window nor the morning is empty.
-- Each hour's unadjusted figure is the five days' average, rounded half up, and lies between their smallest and largest reading for that hour.
-- An uncapped figure is the unadjusted one times the morning ratio, rounded half up. That ratio is the event morning's use over the average of the five chosen mornings.
-- A capped figure is between 80% and 120% of the unadjusted one. It's worked out in the same way, with the ratio held to that range, and is moved back by one watt-hour if rounding crossed the cap.
-- Every result of `uncapped` is marked as uncapped, as is any baseline with a figure outside the cap. Each row has the same mark as its baseline.
-- No baseline rests on a reading that's missing or in conflict.
-- Cutting power during an event in the calendar can't change the baseline for any event, on that day or another, capped or uncapped. Nor can it get one refused, so long as no reading goes missing or into conflict.
-- The same goes for what's used once the settled event's window has started, and on earlier weekends, holidays and event days.
+- Every baseline follows steps 1 to 3 exactly, with NOTES.md's rules for ties and rounding, and an uncapped one does so without the cap. It has a figure for each hour of its window, and each unadjusted figure lies between the five days' smallest and largest reading for that hour.
+- A statement has one line for each different event, in order, with that event's price. Its baseline or its problem is what `capped` or `uncapped` gives once the season's events are added to the calendar, and its payment follows steps 4 and 5 exactly.
+- No hour is paid twice in one statement, and its totals and the number held are right.
+- Every result has the mark of the call that made it, as does each of its parts. No figure is outside the cap unless it's marked as uncapped.
+- Nothing rests on a reading that's missing or in conflict. A baseline is refused, a line held or a statement refused only for a true reason from the tables above, and any reading that it names is one that's needed. An overlap is always reported, and comes first.
+- Cutting power during an event in the calendar can't change the baseline for any event, capped or uncapped. Nor can what's used once the settled event's window has started, or on earlier weekends, holidays and event days. None of those can get a baseline refused, so long as no reading goes missing or into conflict.
+- On that same condition, using less during the season's events never lowers a line's payment or gets it held. But a saving can grow until the whole statement is refused as too large.
+- A quarter-hour meter's hours are missing, in conflict or the sum of their quarters, exactly as described above. Losing readings never turns an hour's figure into a different one.
+- The order of the readings, and how often each is given, never changes a figure, or whether something is held or refused. Nor does giving the same use by the quarter instead of the hour, if the two meters have their gaps and conflicts in the same hours.
+- The package's calls always end, and never panic.
 
-Of a baseline that's refused:
-- The problem is a true one, as in the table of problems above. Any reading that it names is one that the baseline needs, so a gap or a conflict in any other hour is accepted.
-- It's `morning_overlaps_event` exactly when an hour of the morning is in the window of an event listed for that date, whatever else is wrong. It names the earliest such hour.
-- With no such overlap, `capped` is never refused if there are ten eligible days, and the meter has their mornings, their windows and the event morning. `uncapped` is then refused only if there's no ratio or a figure doesn't fit.
+The compiler also checks that the package only scales a figure without the cap by way of `uncapped`, though it wouldn't catch new code that did that arithmetic itself.
 
-Of a statement, capped or uncapped:
-- It has one line for each different event, in order, with that event's price. Each line's baseline, or its baseline's problem, is what `capped` or `uncapped` gives once the season's events are added to the calendar.
-- A line with a baseline is paid exactly when the meter has every hour of its window, and is otherwise held over the earliest hour that's missing or in conflict. Its reductions, saving and payment are exactly as described above.
-- No hour is paid twice in one statement. Two separate statements can each pay for the same hour.
-- The totals are the sums of the paid lines, and the number held is right.
-- The statement has the mark of the call that made it, and so do its lines, their baselines and their hours.
-- It's refused with `events_overlap` exactly when two different events of the season share an hour, and that names the earliest. Otherwise it's refused only if a total doesn't fit in an Int.
-- Using less during the season's events never lowers a line's payment or gets it held, so long as no reading goes missing or into conflict. But a saving can grow until the whole statement is refused as too large.
-
-Of the readings:
-- A quarter-hour meter has an hour in conflict exactly when two readings for one of its quarters differ. Otherwise the hour is missing if any of its quarters is, and with all four its use is their sum, each counted once.
-- Losing quarter-hour readings never turns an hour's figure into a different one.
-- The order of the readings, and how often each is given, never changes an hour's figure, a baseline, a saving, a payment or a total. Nor does it change whether something is held or refused.
-- A quarter-hour meter gives the same answers of all those kinds as an hourly one whose readings are the sums of its quarters, **if the two have their gaps and conflicts in the same hours.** They may not. An hour that lost one quarter is missing, and one that's repeated as the clocks go back is in conflict if its quarters differ, even with equal totals. A line that needs such an hour is held, where an hourly meter's could be paid.
-
-The package's calls always end, and never panic. The compiler also checks that the package only scales a figure without the cap by way of `uncapped`, though it wouldn't catch new code that did that arithmetic itself.
-
-The proofs start from the values that you pass in. They can't tell that a past event is missing from your calendar, or that a reading is in the wrong time zone, and they don't cover the demo. When a baseline has several bad readings, they don't say which one is named. So it's only tested that the same one is named for either kind of meter, and for any order of the readings.
-
-## What's checked at run time
-The rules for `Hour`, `Minute`, `WattHours`, `QuarterWattHours`, `Hours`, `Event` and `Price` are checked when your program builds or decodes one, unless its compiler can prove them. The proofs rely on those rules.
+The proofs rely on the rules of the types that you pass in. Those are checked as your program builds or decodes a value, unless its compiler can prove them.
 
 ## What's only tested
-- That those seven types accept what they should, and refuse the rest. Every run of hours is tried, as is every pair of a morning and a window (tests/inputs.tests).
-- That it makes no difference to list an event twice, or to list the settled event or a later one (tests/same_day.tests).
-- That a calendar whose events have no windows doesn't decode.
-- The wording of each of the six problems and the two refusals, and how a statement and its lines print.
-- That the ban stops a build that asks for an uncapped baseline or statement, and not one that asks for a capped one. It's tried as it's written above, on programs and libraries throughout a new project (test/ban_project.sh) and on copies of this package (test/ban_copies.sh, and slow/ban_more_copies.sh, which is run by hand), and as its first line alone in one program's block (test/ban.sh). Allowing an unrelated opt-out leaves it in force (test/ban_copies.sh).
-- That another program can't change any field of a baseline, a statement, a line or a `Paid`, build one of its own, decode one from JSON, or leave a field out of a `Calendar`, a `PastEvent`, an `Event`, an `Hours`, an `HourlyBaseline`, a `Reading` or a `QuarterReading`, a price out of a `PricedEvent` or a mark out of an `HourlyReduction` (test/misuse.sh).
-- That one meter can't be made from both kinds of reading (test/misuse.sh).
-- That a quarter-hour meter's statement names the same problems as an hourly one's, and that the order of the readings doesn't change which are named (tests/season_rules.tests).
-- That the demo, and the way to read hourly data above, refuse any other column or field (demo/main.tests and test/hourly.sh).
-- That an hour's mark shows when it's printed or written as JSON.
-- That the examples above build, and print what they say (test/readme.sh), and what the demo prints.
+- Those types accept what they should, and refuse the rest. A calendar whose events have no windows doesn't decode (tests/inputs.tests).
+- It makes no difference to list an event in the calendar twice, or to list the settled event or a later one (tests/same_day.tests).
+- If several readings are bad, the same one is named for either kind of meter, and for any order of the readings (tests/season_rules.tests).
+- Problems, refusals, lines and statements print as they should, and an hour's mark shows when it's printed or written as JSON.
+- The ban, as it's written above, stops the uncapped calls and lets the capped ones through, even once an unrelated opt-out is allowed. It's tried throughout a new project (test/ban_project.sh), on copies of this package (test/ban_copies.sh, and by hand slow/ban_more_copies.sh), and a line at a time (test/ban.sh).
+- Another program can't change, build or decode a `Baseline`, a `Statement`, a `Line` or a `Paid`, leave a field out of an input or a mark out of an hour, or make one meter from both kinds of reading (test/misuse.sh).
+- The demo, which has no proofs, prints the right baseline. Both it and the example of hourly data refuse any other column or field (demo/main.tests and test/hourly.sh).
+- The examples above build, and print what they say (test/readme.sh).
+- A program that has `must not panic` can print a problem or a refusal (test/no_panic.sh).
 
-The whole calculation is also compared with a plain model on generated inputs (tests/model.tests, tests/season_model.tests and tests/quarter_model.tests).
+The whole calculation is also compared with plain models on generated inputs (tests/model.tests, tests/season_model.tests and tests/quarter_model.tests), and tests/limits.tests shows the four surprising payments under "Limits".
