@@ -38,6 +38,7 @@ pub fn settle(meter: Meter, calendar: Calendar, events: [PricedEvent]) -> Statem
 // name, which the claims above and proved.stet use.
 internal fn bases_for(meter: Meter, calendar: Calendar, events: [PricedEvent]) -> List<Basis>
     fails Refusal {
+  claim succeeds == schedule.in_order(events) succeeds
   claim if succeeds {
     are_bases_for(result, meter, calendar, events, baseline.capped)
   }

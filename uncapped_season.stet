@@ -13,6 +13,7 @@ must terminate
 
 import ./baseline { Calendar, Meter }
 import ./season { PricedEvent, Refusal, Statement }
+import ./src/schedule
 import ./src/statement { Basis, are_bases_for, prevents_statement, settles }
 
 // Does the same as `season.settle`, with the whole morning adjustment. The statement is marked as
@@ -34,6 +35,7 @@ pub restricted fn settle(meter: Meter, calendar: Calendar, events: [PricedEvent]
 // name, which the claims above and proved.stet use.
 internal fn bases_for(meter: Meter, calendar: Calendar, events: [PricedEvent]) -> List<Basis>
     fails Refusal {
+  claim succeeds == schedule.in_order(events) succeeds
   claim if succeeds {
     are_bases_for(result, meter, calendar, events, baseline.uncapped)
   }
